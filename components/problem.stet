@@ -1,0 +1,12 @@
+// Why a call was refused. A problem never holds an address or a value, since those may be secret.
+pub type Problem = malformed_address | missing_host
+
+pub Problem is Shown {
+  fn text(self) -> Text {
+    match self {
+      :malformed_address => "the address isn't a valid URL"
+      :missing_host =>
+        "the address must begin with a scheme and a host, as https://example.com does"
+    }
+  }
+}
