@@ -32,6 +32,27 @@ pub fn Link.parse(address: Str) -> Link fails Problem {
   }
 }
 
+// Appends one segment to the path. It may be text, a number, a date, an id or anything else that
+// prints. Every character but letters, digits and `-._~` is encoded, slashes included.
+//
+// Fails if the segment is empty or `.`, or has `..` as a whole part, as `../a` does.
+pub fn Link.segment(take self, value: any Shown) -> Link fails Problem {
+  @path.add_segment("{value}")
+  self
+}
+
+// Appends each value as `segment` does, as for the names in a file's path.
+pub fn Link.segments(take self, values: [any Shown]) -> Link fails Problem {
+  for value in values { @path.add_segment("{value}") }
+  self
+}
+
+// Ends the path with a slash, unless it has one.
+pub fn Link.trailing_slash(take self) -> Link {
+  @path.add_slash()
+  self
+}
+
 pub Link is Shown {
   // Returns the absolute URL.
   fn text(self) -> Text {

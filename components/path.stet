@@ -1,5 +1,6 @@
 // The path of a link.
 import url
+import ./problem { Problem }
 
 // The segments are percent-encoded. The last one is empty if the path ends with a slash, so the
 // root is [""].
@@ -11,5 +12,45 @@ pub fn LinkPath.parse(written: Str) -> LinkPath {
   resolved = url.remove_dot_segments(written)
   LinkPath { segments: resolved.trim_prefix("/").split('/').map(segment => Text(segment)) }
 }
+
+// Appends outside text as one segment.
+pub fn LinkPath.add_segment(edit self, plain: Str) fails Problem {
+  check_segment(plain)
+  @push(plain.percent_encode())
+}
+
+// Ends the path with a slash, unless it has one.
+pub fn LinkPath.add_slash(edit self) { @push("") }
+
+// A slash at the end of the path becomes the one before the new segment.
+fn LinkPath.push(edit self, take segment: Text) {
+  last = @segments.size - 1
+  if @segments[last].is_empty() { @segments[last] = segment } else { @segments.push(segment) }
+}
+
+// Refuses what encoding can't make safe. An empty segment would name the folder that it's in, and
+// browsers read %2E as a dot.
+fn check_segment(plain: Str) fails Problem {
+  if plain.is_empty() { fail :empty_segment }
+  if plain == "." or has_parent_step(plain) { fail :dot_segment }
+}
+
+// Whether `..` is a whole part of the text. Some proxies decode a path before they resolve it, and
+// some servers then split it at a backslash or cut it at a semicolon, so `a/../..` and `..;a` would
+// climb even though they're encoded.
+fn has_parent_step(plain: [u8]) -> Bool {
+  for at in 1..plain.size {
+    if plain[at - 1] == '.'
+        and plain[at] == '.'
+        and is_edge(plain, at - 2)
+        and is_edge(plain, at + 1) {
+      return true
+    }
+  }
+
+  false
+}
+
+fn is_edge(plain: [u8], at: Int) -> Bool { plain.get(at) is none | some('/' | '\\' | ';') }
 
 pub fn LinkPath.text(self) -> Text { "/" + @segments.join("/") }

@@ -1,5 +1,5 @@
 // Why a call was refused. A problem never holds an address or a value, since those may be secret.
-pub type Problem = malformed_address | missing_host
+pub type Problem = malformed_address | missing_host | empty_segment | dot_segment
 
 pub Problem is Shown {
   fn text(self) -> Text {
@@ -7,6 +7,8 @@ pub Problem is Shown {
       :malformed_address => "the address isn't a valid URL"
       :missing_host =>
         "the address must begin with a scheme and a host, as https://example.com does"
+      :empty_segment => "a path segment can't be empty"
+      :dot_segment => "a path segment can't be . or have .. as a whole part"
     }
   }
 }
