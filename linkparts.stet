@@ -5,12 +5,17 @@ pub module
 must only panic explicitly
 
 import url
+import ./components/encoding { kept_in_fragment }
 import ./components/origin { Origin }
+import ./components/pairs { pairs_of }
 import ./components/path { LinkPath }
 import ./components/problem
 import ./components/query { Query }
+import ./components/value as values
 
 pub type Problem = problem.Problem
+pub type Value = values.Value
+pub trait QueryValue = values.QueryValue
 
 // An absolute URL. Two links are equal if their texts are.
 pub type Link { origin: Origin, path: LinkPath, query: Query, anchor: Text? }
@@ -41,9 +46,9 @@ pub fn Link.segment(take self, value: any Shown) -> Link fails Problem {
   self
 }
 
-// Appends each value as `segment` does, as for the names in a file's path.
-pub fn Link.segments(take self, values: [any Shown]) -> Link fails Problem {
-  for value in values { @path.add_segment("{value}") }
+// Appends each name as `segment` does, as for those in a file's path.
+pub fn Link.segments(take self, names: [any Shown]) -> Link fails Problem {
+  for name in names { @path.add_segment("{name}") }
   self
 }
 
@@ -52,6 +57,34 @@ pub fn Link.trailing_slash(take self) -> Link {
   @path.add_slash()
   self
 }
+
+// Gives a name its value in the query, in the place of any that it had, or else at the end. An
+// absent value, such as none, removes the name.
+pub fn Link.set(take self, name: Str, value: any QueryValue) -> Link fails Problem {
+  @query.replace(name, pairs_of(name, value.query_value()))
+  self
+}
+
+// Adds a value at the end of the query, and keeps those that the name already has.
+pub fn Link.add(take self, name: Str, value: any QueryValue) -> Link fails Problem {
+  @query.add(pairs_of(name, value.query_value()))
+  self
+}
+
+// Removes all of a name's values from the query.
+pub fn Link.without(take self, name: Str) -> Link {
+  @query.replace(name, [])
+  self
+}
+
+pub fn Link.without_query(take self) -> Link { Link { ..self, query: Query.parse(none) } }
+
+// Sets the part after the #. An empty one leaves a bare #.
+pub fn Link.fragment(take self, value: any Shown) -> Link {
+  Link { ..self, anchor: "{value}".percent_encode(kept_in_fragment) }
+}
+
+pub fn Link.without_fragment(take self) -> Link { Link { ..self, anchor: none } }
 
 pub Link is Shown {
   // Returns the absolute URL.

@@ -1,5 +1,5 @@
 // Why a call was refused. A problem never holds an address or a value, since those may be secret.
-pub type Problem = malformed_address | missing_host | empty_segment | dot_segment
+pub type Problem = malformed_address | missing_host | empty_segment | dot_segment | empty_name
 
 pub Problem is Shown {
   fn text(self) -> Text {
@@ -9,6 +9,7 @@ pub Problem is Shown {
         "the address must begin with a scheme and a host, as https://example.com does"
       :empty_segment => "a path segment can't be empty"
       :dot_segment => "a path segment can't be . or have .. as a whole part"
+      :empty_name => "a query value needs a name"
     }
   }
 }
