@@ -7,13 +7,14 @@ must only panic explicitly
 import url
 import ./components/encoding { kept_in_fragment }
 import ./components/origin { Origin }
-import ./components/pairs { pairs_of }
+import ./components/pairs
 import ./components/path { LinkPath }
 import ./components/problem
 import ./components/query { Query }
 import ./components/value as values
 
 pub type Problem = problem.Problem
+pub type ListStyle = pairs.ListStyle
 pub type Value = values.Value
 pub trait QueryValue = values.QueryValue
 
@@ -60,18 +61,20 @@ pub fn Link.trailing_slash(take self) -> Link {
 
 // Gives a name its value in the query, in the place of any that it had, or else at the end. An
 // absent value, such as none, removes the name.
-pub fn Link.set(take self, name: Str, value: any QueryValue) -> Link fails Problem {
-  @query.replace(name, pairs_of(name, value.query_value()))
+pub fn Link.set(take self, name: Str, value: any QueryValue, style: ListStyle = :repeat) -> Link
+    fails Problem {
+  @query.replace(name, pairs.pairs_of(name, value.query_value(), style))
   self
 }
 
 // Adds a value at the end of the query, and keeps those that the name already has.
-pub fn Link.add(take self, name: Str, value: any QueryValue) -> Link fails Problem {
-  @query.add(pairs_of(name, value.query_value()))
+pub fn Link.add(take self, name: Str, value: any QueryValue, style: ListStyle = :repeat) -> Link
+    fails Problem {
+  @query.add(pairs.pairs_of(name, value.query_value(), style))
   self
 }
 
-// Removes all of a name's values from the query.
+// Removes all of a name's values from the query, including parts such as `name[0]`.
 pub fn Link.without(take self, name: Str) -> Link {
   @query.replace(name, [])
   self

@@ -3,14 +3,67 @@ import ./encoding { kept_in_query }
 import ./problem { Problem }
 import ./value { Value }
 
-pub fn pairs_of(name: Str, value: Value) -> List<Text> fails Problem {
-  if name.is_empty() { fail :empty_name }
+// How a list is written. The brackets, the space and the pipe are percent-encoded.
+pub type ListStyle =
+  | repeat    // tag=a&tag=b
+  | brackets  // tag[]=a&tag[]=b
+  | indexed   // tag[0]=a&tag[1]=b
+  | comma     // tag=a,b
+  | space     // tag=a b
+  | pipe      // tag=a|b
 
-  match value {
-    :absent => []
-    :flag => [encode(name)]
-    :text(text) => [encode(name) + "=" + encode(text)]
+pub fn pairs_of(key: Str, value: Value, style: ListStyle) -> List<Text> fails Problem {
+  if key.is_empty() { fail :empty_name }
+
+  pairs: List<Text> = match value {
+    :absent => return []
+    :flag => []
+    :text(text) => [pair(key, text)]
+    :list(items) => list_pairs(key, items, style)
+  }
+
+  // A bare key keeps a value that has nothing in it apart from one that's absent.
+  if pairs.is_empty() { [encode(key)] } else { pairs }
+}
+
+fn list_pairs(key: Str, items: [Value], style: ListStyle) -> List<Text> fails Problem {
+  match style {
+    :repeat => texts_of(key, items).map(text => pair(key, text))
+    :brackets => texts_of(key, items).map(text => pair("{key}[]", text))
+    :indexed => indexed_pairs(key, items)
+    :comma => joined_pairs(key, texts_of(key, items), ',', ",")
+    :space => joined_pairs(key, texts_of(key, items), ' ', "%20")
+    :pipe => joined_pairs(key, texts_of(key, items), '|', "%7C")
   }
 }
+
+// An absent item leaves a gap in the indexes, so the others keep their positions.
+fn indexed_pairs(key: Str, items: [Value]) -> List<Text> fails Problem {
+  var pairs = List<Text>()
+  for index, item in items { pairs.append(pairs_of("{key}[{index}]", item, :indexed)) }
+  pairs
+}
+
+// Without indexes, a reader couldn't tell where a nested item ends, or that one is missing.
+fn texts_of(key: Str, items: [Value]) -> List<Text> fails Problem {
+  var texts = List<Text>()
+  for item in items {
+    :text(text) = item else fail :needs_indexed_style(key)
+    texts.push(text)
+  }
+
+  texts
+}
+
+fn joined_pairs(key: Str, texts: [Text], separator: u8, written: Str) -> List<Text> fails Problem {
+  // Encoding the separator wouldn't keep the item whole, since most servers decode before they
+  // split.
+  if texts.any(text => text.has(separator)) { fail :item_has_separator(key) }
+  if texts.is_empty() { return [] }
+
+  [encode(key) + "=" + texts.map(text => encode(text)).join(written)]
+}
+
+fn pair(key: Str, text: Str) -> Text { encode(key) + "=" + encode(text) }
 
 fn encode(plain: Str) -> Text { plain.percent_encode(kept_in_query) }

@@ -1,5 +1,12 @@
 // Why a call was refused. A problem never holds an address or a value, since those may be secret.
-pub type Problem = malformed_address | missing_host | empty_segment | dot_segment | empty_name
+pub type Problem =
+  | malformed_address
+  | missing_host
+  | empty_segment
+  | dot_segment
+  | empty_name
+  | needs_indexed_style(key: Text)
+  | item_has_separator(key: Text)
 
 pub Problem is Shown {
   fn text(self) -> Text {
@@ -10,6 +17,9 @@ pub Problem is Shown {
       :empty_segment => "a path segment can't be empty"
       :dot_segment => "a path segment can't be . or have .. as a whole part"
       :empty_name => "a query value needs a name"
+      :needs_indexed_style(key) =>
+        "the list {key} has a nested or missing item, which only the indexed style can write"
+      :item_has_separator(key) => "an item of the list {key} contains its style's separator"
     }
   }
 }

@@ -24,9 +24,11 @@ pub fn Query.replace(edit self, name: Str, take added: List<Text>) {
   @pairs.append(later)
 }
 
-// The key is compared as a server would read it, since a parsed address may spell it another way.
+// Whether the pair's key is the name or a part of it, such as `name[0]`. The key is compared as a
+// server would read it, since a parsed address may spell it another way.
 fn belongs_to(pair: Str, name: Str) -> Bool {
-  pair.cut('=').0.percent_decode_lenient(plus_is_space: true) == name.bytes
+  key = pair.cut('=').0.percent_decode_lenient(plus_is_space: true)
+  key.starts_with(name) and key.get(name.size) is none | some('[')
 }
 
 // Returns the query with its `?`, or nothing if there's no query.

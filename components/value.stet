@@ -1,8 +1,8 @@
 // The values that a query can hold, and the types that convert to them.
-import type_parts { Optional }
+import type_parts { Array, Optional, Slice }
 
 // `absent` writes nothing, `flag` writes a bare `name`, and an empty text writes `name=`.
-pub type Value = absent | flag | text(Text)
+pub type Value = absent | flag | text(Text) | list(List<Value>)
 
 // A type that can go in a query. A program can add its own types.
 pub trait QueryValue { query_value(self) -> Value }
@@ -55,4 +55,16 @@ pub Optional<T: QueryValue> is QueryValue {
   fn query_value(self) -> Value {
     if self is some(value) { value.query_value() } else { :absent }
   }
+}
+
+pub Slice<T: QueryValue> is QueryValue {
+  fn query_value(self) -> Value { :list(@map(item => item.query_value())) }
+}
+
+pub List<T: QueryValue> is QueryValue {
+  fn query_value(self) -> Value { self[..].query_value() }
+}
+
+pub Array<T: QueryValue, n> is QueryValue {
+  fn query_value(self) -> Value { self[..].query_value() }
 }
