@@ -15,6 +15,8 @@ import ./components/value as values
 
 pub type Problem = problem.Problem
 pub type ListStyle = pairs.ListStyle
+pub type Field = values.Field
+pub type Record = values.Record
 pub type Value = values.Value
 pub trait QueryValue = values.QueryValue
 

@@ -1,7 +1,7 @@
 // Writes a named value as the percent-encoded pairs of a query.
 import ./encoding { kept_in_query }
 import ./problem { Problem }
-import ./value { Value }
+import ./value { Field, Value }
 
 // How a list is written. The brackets, the space and the pipe are percent-encoded.
 pub type ListStyle =
@@ -20,10 +20,25 @@ pub fn pairs_of(key: Str, value: Value, style: ListStyle) -> List<Text> fails Pr
     :flag => []
     :text(text) => [pair(key, text)]
     :list(items) => list_pairs(key, items, style)
+    :record(record) => field_pairs(key, record.fields, style)
   }
 
   // A bare key keeps a value that has nothing in it apart from one that's absent.
   if pairs.is_empty() { [encode(key)] } else { pairs }
+}
+
+fn field_pairs(key: Str, fields: [Field], style: ListStyle) -> List<Text> fails Problem {
+  var pairs = List<Text>()
+  for field in fields {
+    // Servers decode a key before they look for brackets, so these would name some other field.
+    if field.name.is_empty() or field.name.has('[') or field.name.has(']') {
+      fail :invalid_field_name(key)
+    }
+
+    pairs.append(pairs_of("{key}[{field.name}]", field.value, style))
+  }
+
+  pairs
 }
 
 fn list_pairs(key: Str, items: [Value], style: ListStyle) -> List<Text> fails Problem {

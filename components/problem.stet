@@ -5,6 +5,7 @@ pub type Problem =
   | empty_segment
   | dot_segment
   | empty_name
+  | invalid_field_name(key: Text)
   | needs_indexed_style(key: Text)
   | item_has_separator(key: Text)
 
@@ -17,6 +18,7 @@ pub Problem is Shown {
       :empty_segment => "a path segment can't be empty"
       :dot_segment => "a path segment can't be . or have .. as a whole part"
       :empty_name => "a query value needs a name"
+      :invalid_field_name(key) => "a field of {key} has a name that's empty or has a bracket"
       :needs_indexed_style(key) =>
         "the list {key} has a nested or missing item, which only the indexed style can write"
       :item_has_separator(key) => "an item of the list {key} contains its style's separator"

@@ -2,13 +2,29 @@
 import type_parts { Array, Optional, Slice }
 
 // `absent` writes nothing, `flag` writes a bare `name`, and an empty text writes `name=`.
-pub type Value = absent | flag | text(Text) | list(List<Value>)
+pub type Value = absent | flag | text(Text) | list(List<Value>) | record(Record)
+
+// Named values in order, which a query writes as `name[field]=value`.
+pub data Record { fields: List<Field> }
+pub data Field { name: Text, value: Value }
+
+pub fn Record.new() -> Record { Record { fields: [] } }
+
+// Adds a field after the others.
+pub fn Record.field(take self, name: Str, value: any QueryValue) -> Record {
+  @fields.push(Field { name, value: value.query_value() })
+  self
+}
 
 // A type that can go in a query. A program can add its own types.
 pub trait QueryValue { query_value(self) -> Value }
 
 pub Value is QueryValue {
   fn query_value(self) -> Value { self }
+}
+
+pub Record is QueryValue {
+  fn query_value(self) -> Value { :record(self) }
 }
 
 pub Str is QueryValue {
@@ -67,4 +83,12 @@ pub List<T: QueryValue> is QueryValue {
 
 pub Array<T: QueryValue, n> is QueryValue {
   fn query_value(self) -> Value { self[..].query_value() }
+}
+
+pub Map<K: Key + Shown, V: QueryValue> is QueryValue {
+  fn query_value(self) -> Value {
+    :record(Record {
+      fields: @map((key, value) => Field { name: "{key}", value: value.query_value() }),
+    })
+  }
 }

@@ -1,0 +1,61 @@
+import linkparts { Link, ListStyle, QueryValue, Record, Value }
+
+fn at(rest: Str) -> Link { Link.parse("https://h/{rest}") }
+
+// Decodes the query, so that its brackets are easy to read.
+fn query_of(link: Link) -> Text? { (link.text().cut('?').1 else "").percent_decode() }
+
+test "records nest, and their lists take the style of the call" {
+  owner = Record().field("name", "Ann").field("id", 7)
+  filter = Record().field("owner", owner).field("tags", ["a", "b"])
+  expect query_of(at("").set("f", filter, :comma))
+    == "f[owner][name]=Ann&f[owner][id]=7&f[tags]=a,b"
+  expect at("").set("f", Record().field("a&b", "c=d")) == at("?f%5Ba%26b%5D=c%3Dd")
+}
+
+test "empty and absent fields stay apart, and so do empty and absent records" {
+  fields = Record().field("a", "").field("b", Value.absent).field("c", Record())
+  expect query_of(at("").set("f", fields)) == "f[a]=&f[c]"
+  expect at("").set("f", Record()) == at("?f")
+  expect at("").set("f", Record().field("a", Value.absent)) == at("?f")
+}
+
+test "set replaces a whole record, or one field of it" {
+  link = at("?page[size]=5&pages=1&page[sizes]=2&page[at][x]=3")
+  expect query_of(link.set("page", Record().field("n", 2))) == "page[n]=2&pages=1"
+  expect query_of(link.set("page[size]", 9)) == "page[size]=9&pages=1&page[sizes]=2&page[at][x]=3"
+  expect query_of(link.without("page[at]")) == "page[size]=5&pages=1&page[sizes]=2"
+}
+
+test "a field's name can't reach another field" {
+  name = each("", "a][admin", "a[", "]")
+  expect at("").set("user", Record().field(name, 1)) fails :invalid_field_name("user")
+}
+
+test "a Map is a record in its own order" {
+  counts = Map.of_pairs([(2027, 1), (1999, 2)])
+  expect query_of(at("").set("years", counts)) == "years[2027]=1&years[1999]=2"
+}
+
+data Range { from: Int, to: Int? = none }
+
+Range is QueryValue {
+  fn query_value(self) -> Value { :record(Record().field("from", @from).field("to", @to)) }
+}
+
+test "a program's own type can go in a query, and in an indexed list" {
+  ranges = [Range { from: 1, to: 2 }, Range { from: 5 }]
+  expect query_of(at("").set("r", ranges, :indexed)) == "r[0][from]=1&r[0][to]=2&r[1][from]=5"
+  expect at("").set("r", ranges, :brackets) fails :needs_indexed_style("r")
+}
+
+test "any value that's set can be removed again, and only an absent one leaves no trace" (
+  value: Value,
+  style: ListStyle,
+) {
+  base = at("?a=1&vv=2")
+  link = base.set("v", value, style) catch _ { return }
+  expect (link == base) == (value is :absent)
+  expect link.without("v") == base
+  expect link.set("v", value, style) == link
+}
