@@ -11,12 +11,14 @@ import ./components/pairs
 import ./components/path { LinkPath }
 import ./components/problem
 import ./components/query { Query }
+import ./components/template as templates
 import ./components/value as values
 
 pub type Problem = problem.Problem
 pub type ListStyle = pairs.ListStyle
 pub type Field = values.Field
 pub type Record = values.Record
+pub type Template = templates.Template
 pub type Value = values.Value
 pub trait QueryValue = values.QueryValue
 
@@ -52,6 +54,14 @@ pub fn Link.segment(take self, value: any Shown) -> Link fails Problem {
 // Appends each name as `segment` does, as for those in a file's path.
 pub fn Link.segments(take self, names: [any Shown]) -> Link fails Problem {
   for name in names { @path.add_segment("{name}") }
+  self
+}
+
+// Appends a template's segments to the path. Its slots' values are encoded as `segment` does it.
+//
+// Fails if a slot is still open, or if `segment` would refuse one of the filled segments.
+pub fn Link.append(take self, template: Template) -> Link fails Problem {
+  templates.add_template(edit @path, template)
   self
 }
 

@@ -1,5 +1,10 @@
-// The characters that each component leaves unencoded. A supplied segment leaves only the
-// unreserved ones, which is `percent_encode`'s default.
+// The characters that each component leaves unencoded.
+
+// Only the unreserved ones, since APIs give meanings to the others, as in /books/7:delete.
+pub const kept_in_segment = unreserved_and("")
+
+// A template's own text may use those meanings, so it keeps all that a segment can hold.
+pub const kept_in_template = unreserved_and(":@!$&'()*+,;=")
 
 // Not `+`, which forms read as a space, nor `,` and `;`, at which some servers split.
 pub const kept_in_query = unreserved_and("/?:@")

@@ -1,5 +1,6 @@
 // The path of a link.
 import url
+import ./encoding { kept_in_segment, kept_in_template }
 import ./problem { Problem }
 
 // The segments are percent-encoded. The last one is empty if the path ends with a slash, so the
@@ -16,7 +17,23 @@ pub fn LinkPath.parse(written: Str) -> LinkPath {
 // Appends outside text as one segment.
 pub fn LinkPath.add_segment(edit self, plain: Str) fails Problem {
   check_segment(plain)
-  @push(plain.percent_encode())
+  @push(plain.percent_encode(kept_in_segment))
+}
+
+// A piece of a segment, which is either outside text or a template's own.
+pub data Piece { plain: Text, is_supplied: Bool }
+
+// Appends the pieces as one segment. It's checked as a whole, since two dots may be in two pieces.
+pub fn LinkPath.add_pieces(edit self, pieces: [Piece]) fails Problem {
+  var plain = "", written = ""
+  for piece in pieces {
+    kept = if piece.is_supplied { kept_in_segment } else { kept_in_template }
+    plain.add(piece.plain)
+    written.add_percent_encoded(piece.plain, kept)
+  }
+
+  check_segment(plain)
+  @push(written)
 }
 
 // Ends the path with a slash, unless it has one.
@@ -30,7 +47,7 @@ fn LinkPath.push(edit self, take segment: Text) {
 
 // Refuses what encoding can't make safe. An empty segment would name the folder that it's in, and
 // browsers read %2E as a dot.
-fn check_segment(plain: Str) fails Problem {
+pub fn check_segment(plain: Str) fails Problem {
   if plain.is_empty() { fail :empty_segment }
   if plain == "." or has_parent_step(plain) { fail :dot_segment }
 }

@@ -4,6 +4,10 @@ pub type Problem =
   | missing_host
   | empty_segment
   | dot_segment
+  | malformed_template
+  | unknown_slot(name: Text)
+  | empty_slot(name: Text)
+  | unfilled_slot(name: Text)
   | empty_name
   | invalid_field_name(key: Text)
   | needs_indexed_style(key: Text)
@@ -17,6 +21,10 @@ pub Problem is Shown {
         "the address must begin with a scheme and a host, as https://example.com does"
       :empty_segment => "a path segment can't be empty"
       :dot_segment => "a path segment can't be . or have .. as a whole part"
+      :malformed_template => "a template has a ?, a #, a % or braces that aren't around a name"
+      :unknown_slot(name) => "the template has no open slot called {name}"
+      :empty_slot(name) => "the slot {name} can't be empty"
+      :unfilled_slot(name) => "the slot {name} hasn't been filled"
       :empty_name => "a query value needs a name"
       :invalid_field_name(key) => "a field of {key} has a name that's empty or has a bracket"
       :needs_indexed_style(key) =>

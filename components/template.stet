@@ -1,0 +1,78 @@
+// Paths with named slots, such as `users/{user}/files/{name}.json`.
+import ./path { LinkPath, Piece, check_segment }
+import ./problem { Problem }
+
+// A path is split into segments before any slot is filled, so no value can add one.
+pub type Template { segments: List<List<Token>>, ends_with_slash: Bool }
+
+type Token = slot(name: Text) | piece(Piece)
+
+// A `?` or a `#` would look like the end of the path, and a `%` like an escape, but they'd be
+// encoded as data.
+const not_in_fixed_text = ascii_set("\{}?#%")
+
+// Reads a path whose slots are names in braces. Write it between backticks, where braces don't
+// interpolate. It's always appended to a link's path, even if it begins with a slash.
+pub fn Template.parse(pattern: Str) -> Template fails Problem {
+  var written = pattern.trim_prefix("/").split('/').list()
+  if written.last() == "" { _ = written.pop() }
+  Template { segments: written.map(parse_segment), ends_with_slash: pattern.ends_with("/") }
+}
+
+fn parse_segment(written: Str) -> List<Token> fails Problem {
+  check_segment(written)
+
+  var tokens = List<Token>()
+  for index, part in written.split('{') {
+    var fixed = part
+    if index > 0 {
+      (name, after) = part.cut('}')
+      fixed = after else fail :malformed_template
+      if not is_slot_name(name) { fail :malformed_template }
+      tokens.push(:slot(name))
+    }
+
+    if fixed.bytes.find_in(not_in_fixed_text) is not none { fail :malformed_template }
+    tokens.push(:piece(Piece { plain: fixed, is_supplied: false }))
+  }
+
+  tokens
+}
+
+// This rules out RFC 6570's operators, such as {+path} and {.ext}, which would mean something else.
+fn is_slot_name(name: Str) -> Bool {
+  not name.is_empty()
+    and not name.starts_with(".")
+    and name.bytes.all(c => c.is_letter() or c.is_digit() or c is '_' | '-' | '.')
+}
+
+// Fills every slot that has this name, and returns a template with the others still open.
+//
+// Fails if no open slot has the name, or if the value is empty.
+pub fn Template.fill(take self, name: Str, value: any Shown) -> Template fails Problem {
+  open = Token.slot(name)
+  if not @segments.any(tokens => tokens.has(open)) { fail :unknown_slot(name) }
+
+  plain = "{value}"
+  if plain.is_empty() { fail :empty_slot(name) }
+
+  for edit tokens in @segments {
+    for edit token in tokens {
+      if token == open { token = :piece(Piece { plain, is_supplied: true }) }
+    }
+  }
+
+  self
+}
+
+pub fn add_template(edit path: LinkPath, template: Template) fails Problem {
+  for tokens in template.segments { path.add_pieces(tokens.map(filled_piece)) }
+  if template.ends_with_slash { path.add_slash() }
+}
+
+fn filled_piece(token: Token) -> Piece fails Problem {
+  match token {
+    :slot(name) => fail :unfilled_slot(name)
+    :piece(piece) => piece
+  }
+}
