@@ -11,6 +11,7 @@ import ./components/pairs
 import ./components/path { LinkPath }
 import ./components/problem
 import ./components/query { Query }
+import ./components/relative { shortest_path }
 import ./components/template as templates
 import ./components/value as values
 
@@ -106,6 +107,25 @@ pub Link is Shown {
   fn text(self) -> Text {
     @origin.text() + @path.text() + @query.text() + @fragment_text()
   }
+}
+
+// Returns the shortest reference that leads from the page to exactly this link. That may be
+// `../a`, `/a`, `?page=2`, `#top`, `//host/a`, the whole URL, or for the page itself, empty.
+pub fn Link.relative_to(self, page: Link) -> Text {
+  if @origin.scheme != page.origin.scheme { return @text() }
+
+  before_fragment = if @origin.authority != page.origin.authority {
+    "//" + @origin.authority + @path.text() + @query.text()
+  } else if @path == page.path and @query == page.query {
+    ""
+  } else if @path == page.path and not @query.pairs.is_empty() {
+    @query.text()
+  } else {
+    // Without a path, a reference that has no query would keep the page's.
+    shortest_path(page.path, @path) + @query.text()
+  }
+
+  before_fragment + @fragment_text()
 }
 
 fn Link.fragment_text(self) -> Text {
