@@ -14,6 +14,8 @@ import ./components/query { Query }
 import ./components/relative { shortest_path }
 import ./components/template as templates
 import ./components/value as values
+import ./proofs/splitting
+import ./spec/reader { Components, recompose, split }
 
 pub type Problem = problem.Problem
 pub type ListStyle = pairs.ListStyle
@@ -105,6 +107,9 @@ pub fn Link.without_fragment(take self) -> Link { Link { ..self, anchor: none } 
 pub Link is Shown {
   // Returns the absolute URL.
   fn text(self) -> Text {
+    claim result == recompose(@components()) and split(result) == @components()
+
+    proof splitting.splits_back(@components())
     @origin.text() + @path.text() + @query.text() + @fragment_text()
   }
 }
@@ -130,4 +135,15 @@ pub fn Link.relative_to(self, page: Link) -> Text {
 
 fn Link.fragment_text(self) -> Text {
   if @anchor is some(anchor) { "#" + anchor } else { "" }
+}
+
+// What a reader should find in the link's text.
+internal spec fn Link.components(self) -> Components {
+  Components {
+    scheme: some(@origin.scheme.bytes),
+    authority: some(@origin.authority.bytes),
+    path: "/" + @path.segments.join("/"),
+    query: @query.component(),
+    fragment: if @anchor is some(anchor) { some(anchor.bytes) } else { none },
+  }
 }

@@ -1,9 +1,11 @@
 // The part of a link before its path, which nothing changes once it has been parsed.
 import url
+import ../spec/reader { is_undivided }
 import ./problem { Problem }
 
 // The authority is the host, with the user before it and the port after it if there are any.
 pub type Origin { pub readonly scheme: Text, pub readonly authority: Text }
+  claim is_undivided(@scheme) and not @scheme.has(':') and is_undivided(@authority)
 
 table default_port(scheme: Str) -> u16? {
   "http" or "ws"   => 80
@@ -13,6 +15,8 @@ table default_port(scheme: Str) -> u16? {
 }
 
 pub fn Origin.from_parts(parts: url.Parts) -> Origin fails Problem {
+  proved require url.is_split_at_delimiters(parts)
+
   scheme = (parts.raw_scheme else fail :missing_host).lower_ascii()
   host = parts.raw_host else fail :missing_host
 

@@ -1,6 +1,8 @@
 // Writes a named value as the percent-encoded pairs of a query.
+import ../proofs/splitting
 import ./encoding { kept_in_query }
 import ./problem { Problem }
+import ./query { are_pairs, is_pair }
 import ./value { Field, Value }
 
 // How a list is written. The brackets, the space and the pipe are percent-encoded.
@@ -13,6 +15,8 @@ pub type ListStyle =
   | pipe      // tag=a|b
 
 pub fn pairs_of(key: Str, value: Value, style: ListStyle) -> List<Text> fails Problem {
+  claim if succeeds { are_pairs(result) }
+
   if key.is_empty() { fail :empty_name }
 
   pairs: List<Text> = match value {
@@ -28,6 +32,8 @@ pub fn pairs_of(key: Str, value: Value, style: ListStyle) -> List<Text> fails Pr
 }
 
 fn field_pairs(key: Str, fields: [Field], style: ListStyle) -> List<Text> fails Problem {
+  claim if succeeds { are_pairs(result) }
+
   var pairs = List<Text>()
   for field in fields {
     // Servers decode a key before they look for brackets, so these would name some other field.
@@ -42,6 +48,8 @@ fn field_pairs(key: Str, fields: [Field], style: ListStyle) -> List<Text> fails 
 }
 
 fn list_pairs(key: Str, items: [Value], style: ListStyle) -> List<Text> fails Problem {
+  claim if succeeds { are_pairs(result) }
+
   match style {
     :repeat => texts_of(key, items).map(text => pair(key, text))
     :brackets => texts_of(key, items).map(text => pair("{key}[]", text))
@@ -54,6 +62,8 @@ fn list_pairs(key: Str, items: [Value], style: ListStyle) -> List<Text> fails Pr
 
 // An absent item leaves a gap in the indexes, so the others keep their positions.
 fn indexed_pairs(key: Str, items: [Value]) -> List<Text> fails Problem {
+  claim if succeeds { are_pairs(result) }
+
   var pairs = List<Text>()
   for index, item in items { pairs.append(pairs_of("{key}[{index}]", item, :indexed)) }
   pairs
@@ -71,14 +81,24 @@ fn texts_of(key: Str, items: [Value]) -> List<Text> fails Problem {
 }
 
 fn joined_pairs(key: Str, texts: [Text], separator: u8, written: Str) -> List<Text> fails Problem {
+  proved require is_pair(written)
+  claim if succeeds { are_pairs(result) }
+
   // Encoding the separator wouldn't keep the item whole, since most servers decode before they
   // split.
   if texts.any(text => text.has(separator)) { fail :item_has_separator(key) }
   if texts.is_empty() { return [] }
 
-  [encode(key) + "=" + texts.map(text => encode(text)).join(written)]
+  items = texts.map(text => encode(text))
+  proof splitting.joined_lacks(items, written, '&')
+  proof splitting.joined_lacks(items, written, '#')
+  [encode(key) + "=" + items.join(written)]
 }
 
 fn pair(key: Str, text: Str) -> Text { encode(key) + "=" + encode(text) }
 
-fn encode(plain: Str) -> Text { plain.percent_encode(kept_in_query) }
+fn encode(plain: Str) -> Text {
+  claim is_pair(result)
+
+  plain.percent_encode(kept_in_query)
+}

@@ -1,5 +1,9 @@
 // The path of a link.
 import url
+import ../proofs/dots
+import ../proofs/escapes
+import ../proofs/splitting
+import ../spec/reader { decoded, is_dot_segment, is_undivided }
 import ./encoding { kept_in_segment, kept_in_template }
 import ./problem { Problem }
 
@@ -7,16 +11,31 @@ import ./problem { Problem }
 // root is [""].
 pub type LinkPath { pub readonly segments: List<Text> }
   claim @segments.size > 0
+  claim every segment in @segments { is_segment(segment) }
+
+pub spec fn is_segment(written: [u8]) -> Bool {
+  is_undivided(written) and not is_dot_segment(written)
+}
 
 // Reads the path of a parsed URL, which is empty or begins with a slash.
 pub fn LinkPath.parse(written: Str) -> LinkPath {
+  proved require not written.has('?') and not written.has('#')
+
   resolved = url.remove_dot_segments(written)
-  LinkPath { segments: resolved.trim_prefix("/").split('/').map(segment => Text(segment)) }
+  relative = resolved.trim_prefix("/")
+  proof dots.removing_dots_adds_nothing(written, '?')
+  proof dots.removing_dots_adds_nothing(written, '#')
+  proof splitting.parts_lack(relative, '/', '/')
+  proof splitting.parts_lack(relative, '/', '?')
+  proof splitting.parts_lack(relative, '/', '#')
+  prove every segment in relative.bytes.parts('/') { not is_dot_segment(segment) }
+  LinkPath { segments: relative.split('/').map(segment => Text(segment)) }
 }
 
 // Appends outside text as one segment.
 pub fn LinkPath.add_segment(edit self, plain: Str) fails Problem {
   check_segment(plain)
+  proof escapes.decodes_back(plain, kept_in_segment)
   @push(plain.percent_encode(kept_in_segment))
 }
 
@@ -27,12 +46,17 @@ pub data Piece { plain: Text, is_supplied: Bool }
 pub fn LinkPath.add_pieces(edit self, pieces: [Piece]) fails Problem {
   var plain = "", written = ""
   for piece in pieces {
+    invariant is_undivided(written) and written.bytes.percent_decoded(false) == some(plain.bytes)
+
     kept = if piece.is_supplied { kept_in_segment } else { kept_in_template }
+    proof escapes.decodes_in_pieces(written, piece.plain.bytes.percent_encoded(kept, false))
     plain.add(piece.plain)
     written.add_percent_encoded(piece.plain, kept)
   }
 
   check_segment(plain)
+  proof url.percent_decoded_matches_spec(written)
+  prove decoded(written) == plain
   @push(written)
 }
 
@@ -41,6 +65,8 @@ pub fn LinkPath.add_slash(edit self) { @push("") }
 
 // A slash at the end of the path becomes the one before the new segment.
 fn LinkPath.push(edit self, take segment: Text) {
+  proved require is_segment(segment)
+
   last = @segments.size - 1
   if @segments[last].is_empty() { @segments[last] = segment } else { @segments.push(segment) }
 }
@@ -70,4 +96,10 @@ fn has_parent_step(plain: [u8]) -> Bool {
 
 fn is_edge(plain: [u8], at: Int) -> Bool { plain.get(at) is none | some('/' | '\\' | ';') }
 
-pub fn LinkPath.text(self) -> Text { "/" + @segments.join("/") }
+pub fn LinkPath.text(self) -> Text {
+  claim not result.has('?') and not result.has('#')
+
+  proof splitting.joined_lacks(@segments, "/", '?')
+  proof splitting.joined_lacks(@segments, "/", '#')
+  "/" + @segments.join("/")
+}

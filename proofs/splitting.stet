@@ -1,0 +1,69 @@
+// Lemmas that say when a reader finds the same parts that a writer joined.
+import ../spec/reader {
+  Components, cut_authority, cut_scheme, is_undivided, marked, recompose, split,
+}
+
+// No component has a delimiter that would end it, and the path can't be taken for the start of one.
+pub spec fn is_unambiguous(parts: Components) -> Bool {
+  (parts.scheme is none or parts.authority is not none)
+    and is_undivided(parts.scheme else [])
+    and not (parts.scheme else []).has(':')
+    and is_undivided(parts.authority else [])
+    and not parts.path.has('?')
+    and not parts.path.has('#')
+    and not (parts.query else []).has('#')
+    and if parts.authority is none {
+      is_relative_path(parts.path)
+    } else {
+      parts.path.starts_with("/")
+    }
+}
+
+pub spec fn is_relative_path(path: [u8]) -> Bool {
+  not path.starts_with("//") and cut_scheme(path).0 is none
+}
+
+pub proof fn splits_back(parts: Components) {
+  require is_unambiguous(parts)
+  claim split(recompose(parts)) == parts
+
+  spec after_scheme = marked("//", parts.authority, "") + parts.path
+  spec before_query = marked("", parts.scheme, ":") + after_scheme
+  spec before_fragment = before_query + marked("?", parts.query, "")
+  prove recompose(parts) == before_fragment + marked("#", parts.fragment, "")
+  cuts_back(before_fragment, '#', parts.fragment)
+  cuts_back(before_query, '?', parts.query)
+  cut_join(parts.scheme else [], ':', after_scheme)
+  prove cut_scheme(before_query).0 == parts.scheme and cut_scheme(before_query).1 == after_scheme
+  prove cut_authority(after_scheme).0 == parts.authority
+    and cut_authority(after_scheme).1 == parts.path
+}
+
+proof fn cuts_back(before: [u8], mark: u8, after: [u8]?) {
+  require not before.has(mark)
+  claim (before + marked([mark], after, "")).cut(mark).0 == before
+  claim (before + marked([mark], after, "")).cut(mark).1 == after
+
+  cut_join(before, mark, after else [])
+}
+
+pub proof fn joined_parts(items: [[u8]], separator: u8) {
+  require items.size > 0, every item in items { not item.has(separator) }
+  claim items.join([separator]).parts(separator) == items
+
+  parts_one(items[items.size - 1], separator)
+  if items.size > 1 {
+    joined_parts(items[..items.size - 1], separator)
+    parts_join(items[..items.size - 1].join([separator]), separator, items[items.size - 1])
+  }
+}
+
+pub proof fn joined_lacks(items: [[u8]], separator: [u8], c: u8) {
+  require not separator.has(c), every item in items { not item.has(c) }
+  claim not items.join(separator).has(c)
+}
+
+pub proof fn parts_lack(text: [u8], separator: u8, c: u8) {
+  require c == separator or not text.has(c)
+  claim every part in text.parts(separator) { not part.has(c) }
+}
