@@ -15,7 +15,7 @@ import ./components/relative { shortest_path }
 import ./components/template as templates
 import ./components/value as values
 import ./proofs/splitting
-import ./spec/reader { Components, recompose, split }
+import ./spec/reader { Components, recompose, segments_of, split }
 
 pub type Problem = problem.Problem
 pub type ListStyle = pairs.ListStyle
@@ -56,7 +56,7 @@ pub fn Link.segment(take self, value: any Shown) -> Link fails Problem {
 
 // Appends each name as `segment` does, as for those in a file's path.
 pub fn Link.segments(take self, names: [any Shown]) -> Link fails Problem {
-  for name in names { @path.add_segment("{name}") }
+  @path.add_segments(names.map(name => "{name}"))
   self
 }
 
@@ -108,7 +108,10 @@ pub Link is Shown {
   // Returns the absolute URL.
   fn text(self) -> Text {
     claim result == recompose(@components()) and split(result) == @components()
+    claim segments_of(result) == @path.segments
 
+    proof splitting.joined_parts(@path.segments, '/')
+    proof parts_join("", '/', @path.segments.join("/"))
     proof splitting.splits_back(@components())
     @origin.text() + @path.text() + @query.text() + @fragment_text()
   }

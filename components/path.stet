@@ -17,6 +17,15 @@ pub spec fn is_segment(written: [u8]) -> Bool {
   is_undivided(written) and not is_dot_segment(written)
 }
 
+// The segments that stay when another is appended.
+pub spec fn without_slash(segments: [[u8]]) -> [[u8]] {
+  if segments.last() is some(last) and last.size == 0 {
+    segments[..segments.size - 1]
+  } else {
+    segments
+  }
+}
+
 // Reads the path of a parsed URL, which is empty or begins with a slash.
 pub fn LinkPath.parse(written: Str) -> LinkPath {
   proved require not written.has('?') and not written.has('#')
@@ -34,9 +43,32 @@ pub fn LinkPath.parse(written: Str) -> LinkPath {
 
 // Appends outside text as one segment.
 pub fn LinkPath.add_segment(edit self, plain: Str) fails Problem {
+  spec encoded = plain.bytes.percent_encoded(kept_in_segment, false)
+
+  claim if succeeds { @segments == without_slash(old @segments) + [encoded] }
+  claim if succeeds {
+    encoded.size > 0 and url.is_safe_component(encoded) and decoded(encoded) == plain
+  }
+
   check_segment(plain)
   proof escapes.decodes_back(plain, kept_in_segment)
   @push(plain.percent_encode(kept_in_segment))
+}
+
+pub fn LinkPath.add_segments(edit self, plains: [Text]) fails Problem {
+  spec kept = without_slash(old @segments)
+
+  claim if succeeds and plains.size > 0 {
+    kept.is_prefix_of(@segments) and @segments.size == kept.size + plains.size
+  }
+
+  for index, plain in plains {
+    invariant kept.is_prefix_of(without_slash(@segments))
+      and without_slash(@segments).size == kept.size + index
+    invariant index == 0 or without_slash(@segments) == @segments
+
+    @add_segment(plain)
+  }
 }
 
 // A piece of a segment, which is either outside text or a template's own.
@@ -44,6 +76,12 @@ pub data Piece { plain: Text, is_supplied: Bool }
 
 // Appends the pieces as one segment. It's checked as a whole, since two dots may be in two pieces.
 pub fn LinkPath.add_pieces(edit self, pieces: [Piece]) fails Problem {
+  claim if succeeds {
+    @segments.last() is some(last)
+      and last.size > 0
+      and @segments == without_slash(old @segments) + [last]
+  }
+
   var plain = "", written = ""
   for piece in pieces {
     invariant is_undivided(written) and written.bytes.percent_decoded(false) == some(plain.bytes)
@@ -66,6 +104,7 @@ pub fn LinkPath.add_slash(edit self) { @push("") }
 // A slash at the end of the path becomes the one before the new segment.
 fn LinkPath.push(edit self, take segment: Text) {
   proved require is_segment(segment)
+  claim @segments == without_slash(old @segments) + [segment]
 
   last = @segments.size - 1
   if @segments[last].is_empty() { @segments[last] = segment } else { @segments.push(segment) }
@@ -82,11 +121,15 @@ pub fn check_segment(plain: Str) fails Problem {
 // some servers then split it at a backslash or cut it at a semicolon, so `a/../..` and `..;a` would
 // climb even though they're encoded.
 fn has_parent_step(plain: [u8]) -> Bool {
+  claim if plain.parts('/').has("..") { result } by { dots.finds_parent_step(plain) }
+  claim if result { plain.contains("..") }
+
   for at in 1..plain.size {
     if plain[at - 1] == '.'
         and plain[at] == '.'
         and is_edge(plain, at - 2)
         and is_edge(plain, at + 1) {
+      prove appears_at(plain, "..", at - 1)
       return true
     }
   }

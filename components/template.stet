@@ -1,11 +1,16 @@
 // Paths with named slots, such as `users/{user}/files/{name}.json`.
-import ./path { LinkPath, Piece, check_segment }
+import ./path { LinkPath, Piece, check_segment, without_slash }
 import ./problem { Problem }
 
 // A path is split into segments before any slot is filled, so no value can add one.
 pub type Template { segments: List<List<Token>>, ends_with_slash: Bool }
 
 type Token = slot(name: Text) | piece(Piece)
+
+// How many segments the template adds to a path, counting an empty one for a slash at the end.
+pub spec fn Template.size(self) -> Int {
+  @segments.size + if @ends_with_slash { 1 } else { 0 }
+}
 
 // A `?` or a `#` would look like the end of the path, and a `%` like an escape, but they'd be
 // encoded as data.
@@ -50,6 +55,8 @@ fn is_slot_name(name: Str) -> Bool {
 //
 // Fails if no open slot has the name, or if the value is empty.
 pub fn Template.fill(take self, name: Str, value: any Shown) -> Template fails Problem {
+  claim if succeeds { result.size() == (old self).size() }
+
   open = Token.slot(name)
   if not @segments.any(tokens => tokens.has(open)) { fail :unknown_slot(name) }
 
@@ -66,7 +73,20 @@ pub fn Template.fill(take self, name: Str, value: any Shown) -> Template fails P
 }
 
 pub fn add_template(edit path: LinkPath, template: Template) fails Problem {
-  for tokens in template.segments { path.add_pieces(tokens.map(filled_piece)) }
+  spec kept = without_slash((old path).segments)
+
+  claim if succeeds and template.size() > 0 {
+    kept.is_prefix_of(path.segments) and path.segments.size == kept.size + template.size()
+  }
+
+  for index, tokens in template.segments {
+    invariant kept.is_prefix_of(without_slash(path.segments))
+      and without_slash(path.segments).size == kept.size + index
+    invariant index == 0 or without_slash(path.segments) == path.segments
+
+    path.add_pieces(tokens.map(filled_piece))
+  }
+
   if template.ends_with_slash { path.add_slash() }
 }
 

@@ -57,3 +57,6 @@ pub spec fn is_dot_segment(segment: [u8]) -> Bool {
 pub spec fn is_undivided(text: [u8]) -> Bool {
   not text.has('/') and not text.has('?') and not text.has('#')
 }
+
+// The segments of a URL whose path begins with a slash. The last is empty if it ends with one.
+pub spec fn segments_of(address: [u8]) -> [[u8]] { split(address).path.parts('/')[1..] }

@@ -1,0 +1,58 @@
+// The package's laws. Each is about the text that a caller gets, as spec/reader.stet reads it.
+import url
+import ./components/path { without_slash }
+import ./linkparts { Link, Template }
+import ./spec/reader { Components, decoded, is_dot_segment, segments_of, split }
+
+spec fn differs_only_in_path(before: [u8], after: [u8]) -> Bool {
+  split(after) == Components { ..split(before), path: split(after).path }
+}
+
+// `after` has the segments of `before`, and then so many more.
+spec fn adds_segments(before: [u8], after: [u8], count: Int) -> Bool {
+  kept = without_slash(segments_of(before))
+  differs_only_in_path(before, after)
+    and kept.is_prefix_of(segments_of(after))
+    and segments_of(after).size == kept.size + count
+}
+
+pub proof fn no_link_has_a_dot_segment(link: Link) {
+  claim every segment in segments_of(link.text()) { not is_dot_segment(segment) }
+}
+
+pub proof fn a_segment_stays_one_segment(link: Link, value: Str) {
+  claim if link.segment(value) returns longer {
+    adds_segments(link.text(), longer.text(), 1)
+      and segments_of(longer.text()).last() is some(written)
+      and url.is_safe_component(written)
+      and decoded(written) == value
+  }
+}
+
+// Returns whether `segment` accepted the value.
+pub fn a_segment_never_climbs(link: Link, value: Str) -> Bool {
+  // That holds even for a server that decodes the path before it splits it.
+  claim if result { value != "" and not value.bytes.parts('/').has("..") }
+  claim if value != "" and value != "." and not value.contains("..") { result }
+
+  _ = link.segment(value) catch _ { return false }
+  true
+}
+
+pub proof fn each_name_is_one_segment(link: Link, names: [Str]) {
+  require names.size > 0
+  claim if link.segments(names) returns longer {
+    adds_segments(link.text(), longer.text(), names.size)
+  }
+}
+
+pub proof fn a_slot_adds_no_segment(template: Template, name: Str, value: Str) {
+  claim if template.fill(name, value) returns filled { filled.size() == template.size() }
+}
+
+pub proof fn a_template_adds_only_its_segments(link: Link, template: Template) {
+  require template.size() > 0
+  claim if link.append(template) returns longer {
+    adds_segments(link.text(), longer.text(), template.size())
+  }
+}
