@@ -15,7 +15,8 @@ import ./components/relative { shortest_path }
 import ./components/template as templates
 import ./components/value as values
 import ./proofs/splitting
-import ./spec/reader { Components, recompose, segments_of, split }
+import ./proofs/walking
+import ./spec/reader { Components, follow, recompose, segments_of, split }
 
 pub type Problem = problem.Problem
 pub type ListStyle = pairs.ListStyle
@@ -110,8 +111,7 @@ pub Link is Shown {
     claim result == recompose(@components()) and split(result) == @components()
     claim segments_of(result) == @path.segments
 
-    proof splitting.joined_parts(@path.segments, '/')
-    proof parts_join("", '/', @path.segments.join("/"))
+    proof splitting.joins_as_rooted_path(@path.segments)
     proof splitting.splits_back(@components())
     @origin.text() + @path.text() + @query.text() + @fragment_text()
   }
@@ -120,17 +120,29 @@ pub Link is Shown {
 // Returns the shortest reference that leads from the page to exactly this link. That may be
 // `../a`, `/a`, `?page=2`, `#top`, `//host/a`, the whole URL, or for the page itself, empty.
 pub fn Link.relative_to(self, page: Link) -> Text {
+  spec own = @components()
+  spec on_same_host = Components { ..own, scheme: none, authority: none }
+
+  claim follow(page.components(), split(result)) == own
+
+  proof splitting.joins_as_rooted_path(@path.segments)
+  proof walking.names_lead_to_themselves(@path.segments)
   if @origin.scheme != page.origin.scheme { return @text() }
 
   before_fragment = if @origin.authority != page.origin.authority {
+    proof splitting.splits_back(Components { ..own, scheme: none })
     "//" + @origin.authority + @path.text() + @query.text()
   } else if @path == page.path and @query == page.query {
+    proof splitting.splits_back(Components { ..on_same_host, path: "", query: none })
     ""
   } else if @path == page.path and not @query.pairs.is_empty() {
+    proof splitting.splits_back(Components { ..on_same_host, path: "" })
     @query.text()
   } else {
     // Without a path, a reference that has no query would keep the page's.
-    shortest_path(page.path, @path) + @query.text()
+    path = shortest_path(page.path, @path)
+    proof splitting.splits_back(Components { ..on_same_host, path })
+    path + @query.text()
   }
 
   before_fragment + @fragment_text()

@@ -2,7 +2,7 @@
 import url
 import ./components/path { without_slash }
 import ./linkparts { Link, Template }
-import ./spec/reader { Components, decoded, is_dot_segment, segments_of, split }
+import ./spec/reader { Components, decoded, is_dot_segment, resolve, segments_of, split }
 
 spec fn differs_only_in_path(before: [u8], after: [u8]) -> Bool {
   split(after) == Components { ..split(before), path: split(after).path }
@@ -55,4 +55,8 @@ pub proof fn a_template_adds_only_its_segments(link: Link, template: Template) {
   claim if link.append(template) returns longer {
     adds_segments(link.text(), longer.text(), template.size())
   }
+}
+
+pub proof fn a_relative_link_resolves_to_its_target(target: Link, page: Link) {
+  claim resolve(page.text(), target.relative_to(page)) == target.text()
 }

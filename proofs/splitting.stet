@@ -67,3 +67,31 @@ pub proof fn parts_lack(text: [u8], separator: u8, c: u8) {
   require c == separator or not text.has(c)
   claim every part in text.parts(separator) { not part.has(c) }
 }
+
+// A path can't be taken for a scheme or a host if its first step has something other than a colon.
+pub proof fn joins_as_relative_path(steps: [[u8]]) {
+  require steps.size > 0, every step in steps { is_undivided(step) }
+  require steps[0].size > 0, not steps[0].has(':')
+  claim is_bare_path(steps.join("/")) and not steps.join("/").starts_with("/")
+  claim steps.join("/").parts('/') == steps
+
+  joined_parts(steps, '/')
+  joined_lacks(steps, "/", '?')
+  joined_lacks(steps, "/", '#')
+}
+
+pub proof fn joins_as_rooted_path(steps: [[u8]]) {
+  require steps.size > 0, every step in steps { is_undivided(step) }
+  claim if steps.size == 1 or steps[0].size > 0 { is_bare_path("/" + steps.join("/")) }
+  claim steps.join("/").parts('/') == steps and ("/" + steps.join("/")).parts('/')[1..] == steps
+
+  joined_parts(steps, '/')
+  parts_join("", '/', steps.join("/"))
+  joined_lacks(steps, "/", '?')
+  joined_lacks(steps, "/", '#')
+}
+
+// Whether a reader takes the text for a path, and for nothing else.
+pub spec fn is_bare_path(path: [u8]) -> Bool {
+  path.size > 0 and is_relative_path(path) and not path.has('?') and not path.has('#')
+}

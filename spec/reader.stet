@@ -60,3 +60,58 @@ pub spec fn is_undivided(text: [u8]) -> Bool {
 
 // The segments of a URL whose path begins with a slash. The last is empty if it ends with one.
 pub spec fn segments_of(address: [u8]) -> [[u8]] { split(address).path.parts('/')[1..] }
+
+// Returns the URL that a reference leads to from a page.
+pub spec fn resolve(page: [u8], reference: [u8]) -> [u8] {
+  recompose(follow(split(page), split(reference)))
+}
+
+// Section 5.2.2, for URLs that have a host and a path.
+pub spec fn follow(page: Components, reference: Components) -> Components {
+  if reference.scheme is none and reference.authority is none and reference.path == "" {
+    query = if reference.query is none { page.query } else { reference.query }
+    return Components { ..page, query, fragment: reference.fragment }
+  }
+
+  names_host = reference.scheme is not none or reference.authority is not none
+  Components {
+    ..reference,
+    scheme: if reference.scheme is none { page.scheme } else { reference.scheme },
+    authority: if names_host { reference.authority } else { page.authority },
+    path: "/" + walk(merge(if names_host { [] } else { page.path }, reference.path)).join("/"),
+  }
+}
+
+// Returns the steps from the root. A path with no slash in front replaces the page's last segment
+// (section 5.2.3).
+pub spec fn merge(page: [u8], path: [u8]) -> [[u8]] {
+  if path.starts_with("/") {
+    path[1..].parts('/')
+  } else {
+    all_but_last(page.parts('/')[1..]) + path.parts('/')
+  }
+}
+
+// Returns the segments that the steps lead to. A dot segment at the end leaves a slash (section
+// 5.2.4).
+pub spec fn walk(steps: [[u8]]) -> [[u8]] {
+  if steps.last() is some(last) and is_dot_segment(last) {
+    without_dots(steps) + [""]
+  } else {
+    without_dots(steps)
+  }
+}
+
+pub spec fn without_dots(steps: [[u8]]) -> [[u8]] {
+  last = steps.last() else return []
+  before = without_dots(steps[..steps.size - 1])
+  if decoded(last) == ".." {
+    all_but_last(before)
+  } else if decoded(last) == "." {
+    before
+  } else {
+    before + [last]
+  }
+}
+
+pub spec fn all_but_last(segments: [[u8]]) -> [[u8]] { segments[..max(segments.size - 1, 0)] }
