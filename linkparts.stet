@@ -16,7 +16,7 @@ import ./components/template as templates
 import ./components/value as values
 import ./proofs/splitting
 import ./proofs/walking
-import ./spec/reader { Components, follow, recompose, segments_of, split }
+import ./spec/reader { Components, follow, pairs_in, recompose, segments_of, split, without_blanks }
 
 pub type Problem = problem.Problem
 pub type ListStyle = pairs.ListStyle
@@ -110,6 +110,9 @@ pub Link is Shown {
   fn text(self) -> Text {
     claim result == recompose(@components()) and split(result) == @components()
     claim segments_of(result) == @path.segments
+    claim pairs_in(result) == without_blanks(@query.pairs) by {
+      if @query.pairs.size > 0 { splitting.joined_parts(@query.pairs, '&') }
+    }
 
     proof splitting.joins_as_rooted_path(@path.segments)
     proof splitting.splits_back(@components())

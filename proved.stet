@@ -1,8 +1,14 @@
 // The package's laws. Each is about the text that a caller gets, as spec/reader.stet reads it.
 import url
+import ./components/encoding { kept_in_fragment }
+import ./components/pairs { stand_for }
 import ./components/path { without_slash }
-import ./linkparts { Link, Template }
-import ./spec/reader { Components, decoded, is_dot_segment, resolve, segments_of, split }
+import ./linkparts { Link, ListStyle, Template, Value }
+import ./proofs/escapes
+import ./spec/reader {
+  Components, decoded, is_dot_segment, other_pairs, pairs_for, pairs_in, resolve, segments_of,
+  split,
+}
 
 spec fn differs_only_in_path(before: [u8], after: [u8]) -> Bool {
   split(after) == Components { ..split(before), path: split(after).path }
@@ -59,4 +65,40 @@ pub proof fn a_template_adds_only_its_segments(link: Link, template: Template) {
 
 pub proof fn a_relative_link_resolves_to_its_target(target: Link, page: Link) {
   claim resolve(page.text(), target.relative_to(page)) == target.text()
+}
+
+spec fn differs_only_in_query(before: [u8], after: [u8]) -> Bool {
+  split(after) == Components { ..split(before), query: split(after).query }
+}
+
+pub proof fn add_keeps_every_pair_in_order(link: Link, name: Str, value: Value, style: ListStyle) {
+  spec before = pairs_in(link.text())
+
+  claim if link.add(name, value, style) returns changed {
+    differs_only_in_query(link.text(), changed.text())
+      and before.is_prefix_of(pairs_in(changed.text()))
+      and stand_for(pairs_in(changed.text())[before.size..], name, value, style)
+  }
+}
+
+pub proof fn set_leaves_other_names_alone(link: Link, name: Str, value: Value, style: ListStyle) {
+  claim if link.set(name, value, style) returns changed {
+    differs_only_in_query(link.text(), changed.text())
+      and other_pairs(pairs_in(changed.text()), name) == other_pairs(pairs_in(link.text()), name)
+      and stand_for(pairs_for(pairs_in(changed.text()), name), name, value, style)
+  }
+}
+
+pub proof fn without_removes_only_its_name(link: Link, name: Str) {
+  claim differs_only_in_query(link.text(), link.without(name).text())
+  claim pairs_in(link.without(name).text()) == other_pairs(pairs_in(link.text()), name)
+}
+
+pub proof fn a_fragment_reads_back(link: Link, value: Str) {
+  spec after = split(link.fragment(value).text())
+
+  claim after == Components { ..split(link.text()), fragment: after.fragment }
+  claim after.fragment is some(written) and decoded(written) == value
+
+  escapes.decodes_back(value, kept_in_fragment)
 }

@@ -1,5 +1,7 @@
 // Writes a named value as the percent-encoded pairs of a query.
+import ../proofs/escapes
 import ../proofs/splitting
+import ../spec/reader { form_decoded, is_for, key_of, value_of }
 import ./encoding { kept_in_query }
 import ./problem { Problem }
 import ./query { are_pairs, is_pair }
@@ -14,8 +16,30 @@ pub type ListStyle =
   | space     // tag=a b
   | pipe      // tag=a|b
 
+// Whether a reader would find the value in these pairs. Only an absent value has no pairs. Of
+// records and the other list styles, this only says that they stay under their key.
+pub spec fn stand_for(pairs: [[u8]], key: [u8], value: Value, style: ListStyle) -> Bool {
+  are_pairs_for(pairs, key) and (pairs.size == 0) == (value is :absent) and match value {
+    :flag => pairs.size == 1 and key_of(pairs[0]) == key and value_of(pairs[0]) is none
+    :text(_) => repeat_key(pairs, key, [value])
+    :list(items) if items.size > 0 and style == :repeat => repeat_key(pairs, key, items)
+    else => true
+  }
+}
+
+spec fn are_pairs_for(pairs: [[u8]], key: [u8]) -> Bool {
+  are_pairs(pairs) and every written in pairs { written.size > 0 and is_for(written, key) }
+}
+
+spec fn repeat_key(pairs: [[u8]], key: [u8], items: [Value]) -> Bool {
+  pairs.size == items.size and every at, item in items {
+    item is :text(text) and key_of(pairs[at]) == key and value_of(pairs[at]) == some(text.bytes)
+  }
+}
+
 pub fn pairs_of(key: Str, value: Value, style: ListStyle) -> List<Text> fails Problem {
-  claim if succeeds { are_pairs(result) }
+  claim if succeeds { stand_for(result, key, value, style) }
+  claim if key != "" and value is :absent | :flag | :text(_) { succeeds }
 
   if key.is_empty() { fail :empty_name }
 
@@ -32,7 +56,7 @@ pub fn pairs_of(key: Str, value: Value, style: ListStyle) -> List<Text> fails Pr
 }
 
 fn field_pairs(key: Str, fields: [Field], style: ListStyle) -> List<Text> fails Problem {
-  claim if succeeds { are_pairs(result) }
+  claim if succeeds { are_pairs_for(result, key) }
 
   var pairs = List<Text>()
   for field in fields {
@@ -48,7 +72,8 @@ fn field_pairs(key: Str, fields: [Field], style: ListStyle) -> List<Text> fails 
 }
 
 fn list_pairs(key: Str, items: [Value], style: ListStyle) -> List<Text> fails Problem {
-  claim if succeeds { are_pairs(result) }
+  claim if succeeds { are_pairs_for(result, key) }
+  claim if succeeds and style == :repeat { repeat_key(result, key, items) }
 
   match style {
     :repeat => texts_of(key, items).map(text => pair(key, text))
@@ -62,7 +87,7 @@ fn list_pairs(key: Str, items: [Value], style: ListStyle) -> List<Text> fails Pr
 
 // An absent item leaves a gap in the indexes, so the others keep their positions.
 fn indexed_pairs(key: Str, items: [Value]) -> List<Text> fails Problem {
-  claim if succeeds { are_pairs(result) }
+  claim if succeeds { are_pairs_for(result, key) }
 
   var pairs = List<Text>()
   for index, item in items { pairs.append(pairs_of("{key}[{index}]", item, :indexed)) }
@@ -71,6 +96,10 @@ fn indexed_pairs(key: Str, items: [Value]) -> List<Text> fails Problem {
 
 // Without indexes, a reader couldn't tell where a nested item ends, or that one is missing.
 fn texts_of(key: Str, items: [Value]) -> List<Text> fails Problem {
+  claim if succeeds {
+    result.size == items.size and every at, text in result { items[at] == :text(text) }
+  }
+
   var texts = List<Text>()
   for item in items {
     :text(text) = item else fail :needs_indexed_style(key)
@@ -82,7 +111,7 @@ fn texts_of(key: Str, items: [Value]) -> List<Text> fails Problem {
 
 fn joined_pairs(key: Str, texts: [Text], separator: u8, written: Str) -> List<Text> fails Problem {
   proved require is_pair(written)
-  claim if succeeds { are_pairs(result) }
+  claim if succeeds { are_pairs_for(result, key) }
 
   // Encoding the separator wouldn't keep the item whole, since most servers decode before they
   // split.
@@ -92,13 +121,24 @@ fn joined_pairs(key: Str, texts: [Text], separator: u8, written: Str) -> List<Te
   items = texts.map(text => encode(text))
   proof splitting.joined_lacks(items, written, '&')
   proof splitting.joined_lacks(items, written, '#')
-  [encode(key) + "=" + items.join(written)]
+  [encoded_pair(key, items.join(written))]
 }
 
-fn pair(key: Str, text: Str) -> Text { encode(key) + "=" + encode(text) }
+fn pair(key: Str, text: Str) -> Text { encoded_pair(key, encode(text)) }
+
+fn encoded_pair(key: Str, written: Str) -> Text {
+  proved require is_pair(written)
+  claim is_pair(result) and result.size > 0
+  claim key_of(result) == key and value_of(result) == some(form_decoded(written))
+
+  written_key = encode(key)
+  proof cut_join(written_key, '=', written)
+  written_key + "=" + written
+}
 
 fn encode(plain: Str) -> Text {
-  claim is_pair(result)
+  claim is_pair(result) and not result.has('=') and form_decoded(result) == plain
 
+  proof escapes.decodes_back_in_a_form(plain, kept_in_query)
   plain.percent_encode(kept_in_query)
 }

@@ -1,5 +1,7 @@
 // The query of a link.
+import ../proofs/sifting
 import ../proofs/splitting
+import ../spec/reader { is_for, other_pairs, pairs_for, without_blanks }
 
 // Each pair is percent-encoded, and is `key=value` or a bare `key`. Those of a parsed address keep
 // their spelling, since a signature may cover it. So a `?` with nothing after it is [""].
@@ -30,6 +32,7 @@ pub fn Query.parse(written: Str?) -> Query {
 
 pub fn Query.add(edit self, take added: List<Text>) {
   proved require are_pairs(added)
+  claim without_blanks(@pairs) == without_blanks(old @pairs) + without_blanks(old added)
 
   // A base that ends in ? or & already has the separator for the next pair.
   if not added.is_empty() and @pairs.last() == "" { _ = @pairs.pop() }
@@ -39,17 +42,46 @@ pub fn Query.add(edit self, take added: List<Text>) {
 // Removes the pairs that belong to the name, and puts the new ones where the first of those was.
 pub fn Query.replace(edit self, name: Str, take added: List<Text>) {
   proved require are_pairs(added)
+  proved require every pair in added { pair.size > 0 and is_for(pair, name) }
+  claim other_pairs(without_blanks(@pairs), name) == other_pairs(without_blanks(old @pairs), name)
+  claim pairs_for(without_blanks(@pairs), name) == old added
 
-  first = @pairs.find_where(pair => belongs_to(pair, name)) else return @add(added)
-  var later = @pairs.split_off(first)
-  later.retain(pair => not belongs_to(pair, name))
+  prove without_blanks(added) == added
+  first = @pairs.find_where(pair => belongs_to(pair, name)) else {
+    proof sifting.sifts_apart(without_blanks(@pairs), added, [], name)
+    prove other_pairs(without_blanks(@pairs), name) == without_blanks(@pairs)
+    return @add(added)
+  }
+
+  later = without_name(@pairs.split_off(first), name)
+  prove later == other_pairs((old @pairs)[first..], name)
+  prove other_pairs(old @pairs, name) == @pairs + later
+  proof sifting.sifts_in_any_order(old @pairs, name)
+  proof sifting.sifts_apart(without_blanks(@pairs), added, without_blanks(later), name)
+  prove without_blanks(@pairs + added + later)
+    == without_blanks(@pairs) + added + without_blanks(later)
   @pairs.append(added)
   @pairs.append(later)
+}
+
+fn without_name(pairs: [Text], name: Str) -> List<Text> {
+  claim result == other_pairs(pairs, name)
+
+  var kept = List<Text>()
+  for at, pair in pairs {
+    invariant kept == other_pairs(pairs[..at], name)
+
+    if not belongs_to(pair, name) { kept.push(pair) }
+  }
+
+  kept
 }
 
 // Whether the pair's key is the name or a part of it, such as `name[0]`. The key is compared as a
 // server would read it, since a parsed address may spell it another way.
 fn belongs_to(pair: Str, name: Str) -> Bool {
+  claim result == is_for(pair, name)
+
   key = pair.cut('=').0.percent_decode_lenient(plus_is_space: true)
   key.starts_with(name) and key.get(name.size) is none | some('[')
 }

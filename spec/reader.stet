@@ -115,3 +115,33 @@ pub spec fn without_dots(steps: [[u8]]) -> [[u8]] {
 }
 
 pub spec fn all_but_last(segments: [[u8]]) -> [[u8]] { segments[..max(segments.size - 1, 0)] }
+
+// The pairs of a URL's query, still encoded. As in a form, an empty one doesn't count.
+pub spec fn pairs_in(address: [u8]) -> [[u8]] {
+  without_blanks((split(address).query else []).parts('&'))
+}
+
+pub spec fn without_blanks(pairs: [[u8]]) -> [[u8]] { pairs.filter(pair => pair.size > 0) }
+
+// As in a form, a + is read as a space.
+pub spec fn form_decoded(text: [u8]) -> [u8] { text.percent_decoded_leniently(true) }
+
+pub spec fn key_of(pair: [u8]) -> [u8] { form_decoded(pair.cut('=').0) }
+
+// Returns none for a bare key.
+pub spec fn value_of(pair: [u8]) -> [u8]? {
+  if pair.cut('=').1 is some(value) { some(form_decoded(value)) } else { none }
+}
+
+// Whether the pair is for the name, or for an item or a field of it.
+pub spec fn is_for(pair: [u8], name: [u8]) -> Bool {
+  key_of(pair) == name or key_of(pair).starts_with(name + "[")
+}
+
+pub spec fn pairs_for(pairs: [[u8]], name: [u8]) -> [[u8]] {
+  pairs.filter(pair => is_for(pair, name))
+}
+
+pub spec fn other_pairs(pairs: [[u8]], name: [u8]) -> [[u8]] {
+  pairs.filter(pair => not is_for(pair, name))
+}
