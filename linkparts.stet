@@ -14,6 +14,7 @@ import ./components/query { Query }
 import ./components/relative { shortest_path }
 import ./components/template as templates
 import ./components/value as values
+import ./proofs/shortness
 import ./proofs/splitting
 import ./proofs/walking
 import ./spec/reader { Components, follow, pairs_in, recompose, segments_of, split, without_blanks }
@@ -127,8 +128,12 @@ pub fn Link.relative_to(self, page: Link) -> Text {
   spec on_same_host = Components { ..own, scheme: none, authority: none }
 
   claim follow(page.components(), split(result)) == own
+  claim result.size == shortness.floor(page.components(), own)
 
   proof splitting.joins_as_rooted_path(@path.segments)
+  proof splitting.joins_as_rooted_path(page.path.segments)
+  proof if @query.pairs.size > 0 { splitting.joined_parts(@query.pairs, '&') }
+  proof if page.query.pairs.size > 0 { splitting.joined_parts(page.query.pairs, '&') }
   proof walking.names_lead_to_themselves(@path.segments)
   if @origin.scheme != page.origin.scheme { return @text() }
 

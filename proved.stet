@@ -5,9 +5,11 @@ import ./components/pairs { stand_for }
 import ./components/path { without_slash }
 import ./linkparts { Link, ListStyle, Template, Value }
 import ./proofs/escapes
+import ./proofs/shortness
+import ./proofs/splitting
 import ./spec/reader {
-  Components, decoded, is_dot_segment, other_pairs, pairs_for, pairs_in, resolve, segments_of,
-  split,
+  Components, decoded, follow, is_dot_segment, other_pairs, pairs_for, pairs_in, resolve,
+  segments_of, split,
 }
 
 spec fn differs_only_in_path(before: [u8], after: [u8]) -> Bool {
@@ -101,4 +103,12 @@ pub proof fn a_fragment_reads_back(link: Link, value: Str) {
   claim after.fragment is some(written) and decoded(written) == value
 
   escapes.decodes_back(value, kept_in_fragment)
+}
+
+pub proof fn no_shorter_link_resolves_to_it(target: Link, page: Link, reference: [u8]) {
+  require follow(split(page.text()), split(reference)) == split(target.text())
+  claim target.relative_to(page).size <= reference.size
+
+  splitting.joins_back(reference)
+  shortness.reference_floor(page.components(), split(reference), target.components())
 }

@@ -1,4 +1,5 @@
 // Finds the shortest way from one path to another on the same host.
+import ../proofs/shortness
 import ../proofs/splitting { is_bare_path }
 import ../proofs/walking
 import ../spec/reader { all_but_last, decoded, is_dot_segment, merge, walk, without_dots }
@@ -9,6 +10,7 @@ import ./path { LinkPath }
 pub fn shortest_path(page: LinkPath, target: LinkPath) -> Text {
   claim is_bare_path(result)
   claim walk(merge("/" + page.segments.join("/"), result)) == target.segments
+  claim result.size == shortness.floor_on_same_host(page.segments, target.segments)
 
   proof splitting.joins_as_rooted_path(page.segments)
   from_folder = path_from_folder(page, target)
@@ -19,6 +21,7 @@ pub fn shortest_path(page: LinkPath, target: LinkPath) -> Text {
 fn path_from_root(target: LinkPath) -> Text {
   claim is_bare_path(result) and result.starts_with("/")
   claim walk(result.bytes[1..].parts('/')) == target.segments
+  claim result.size == shortness.floor_from_root(target.segments)
 
   var steps = List<Text>()
 
@@ -28,6 +31,7 @@ fn path_from_root(target: LinkPath) -> Text {
   steps.extend(target.segments)
   proof splitting.joins_as_rooted_path(steps)
   proof walking.names_lead_to_themselves(target.segments)
+  proof shortness.joined_length(steps)
   "/" + steps.join("/")
 }
 
@@ -36,11 +40,13 @@ fn path_from_folder(page: LinkPath, target: LinkPath) -> Text {
 
   claim is_bare_path(result) and not result.starts_with("/")
   claim walk(folders + result.bytes.parts('/')) == target.segments
+  claim result.size == shortness.floor_from_folder(folders, target.segments)
 
   shared = shared_folders(page.segments, target.segments)
   climbs = page.segments.size - 1 - shared
   rest = target.segments[shared..]
   var steps = List.filled(climbs, Text(".."))
+  proof shortness.parents_length(steps)
   proof walking.parents_climb(folders, steps)
   proof walking.a_dot_stays(folders + steps)
 
@@ -57,6 +63,8 @@ fn path_from_folder(page: LinkPath, target: LinkPath) -> Text {
   if not is_folder_itself { steps.extend(rest) }
   prove walk(folders + steps) == target.segments
   proof splitting.joins_as_relative_path(steps)
+  proof shortness.joined_length(steps)
+  prove (rest == [""]) == is_folder_itself
   steps.join("/")
 }
 
@@ -64,6 +72,7 @@ fn path_from_folder(page: LinkPath, target: LinkPath) -> Text {
 fn shared_folders(page: [Text], target: [Text]) -> Size {
   proved require page.size > 0 and target.size > 0
   claim result < page.size and result < target.size and page[..result] == target[..result]
+  claim result == shortness.shared_count(all_but_last(page), all_but_last(target))
 
   var count = 0
   while count < page.size - 1 and count < target.size - 1 and page[count] == target[count] {

@@ -95,3 +95,21 @@ pub proof fn joins_as_rooted_path(steps: [[u8]]) {
 pub spec fn is_bare_path(path: [u8]) -> Bool {
   path.size > 0 and is_relative_path(path) and not path.has('?') and not path.has('#')
 }
+
+// What's true of the path of anything that a reader has split.
+pub spec fn is_as_split(parts: Components) -> Bool {
+  parts.path == ""
+    or if parts.authority is not none {
+      parts.path.starts_with("/")
+    } else {
+      parts.scheme is not none or is_bare_path(parts.path)
+    }
+}
+
+pub proof fn joins_back(text: [u8]) {
+  claim recompose(split(text)).size == text.size and is_as_split(split(text))
+
+  cut_is(text, '#')
+  cut_is(text.cut('#').0, '?')
+  cut_is(text.cut('#').0.cut('?').0, ':')
+}

@@ -41,3 +41,8 @@ pub proof fn names_lead_to_themselves(names: [[u8]]) {
   a_dot_stays([])
   names_descend(["."], names)
 }
+
+pub proof fn adds_no_slash(steps: [[u8]]) {
+  require every step in steps { not step.has('/') }
+  claim every segment in without_dots(steps) { not segment.has('/') }
+}

@@ -66,7 +66,8 @@ pub spec fn resolve(page: [u8], reference: [u8]) -> [u8] {
   recompose(follow(split(page), split(reference)))
 }
 
-// Section 5.2.2, for URLs that have a host and a path.
+// Section 5.2.2, for a page that has a host and a path. If the reference has a scheme and no host,
+// as mailto:ann does, the result has no host either, and its path means nothing.
 pub spec fn follow(page: Components, reference: Components) -> Components {
   if reference.scheme is none and reference.authority is none and reference.path == "" {
     query = if reference.query is none { page.query } else { reference.query }
@@ -78,7 +79,11 @@ pub spec fn follow(page: Components, reference: Components) -> Components {
     ..reference,
     scheme: if reference.scheme is none { page.scheme } else { reference.scheme },
     authority: if names_host { reference.authority } else { page.authority },
-    path: "/" + walk(merge(if names_host { [] } else { page.path }, reference.path)).join("/"),
+    path: if reference.path == "" {
+      []
+    } else {
+      "/" + walk(merge(page.path, reference.path)).join("/")
+    },
   }
 }
 
