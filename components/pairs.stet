@@ -1,6 +1,5 @@
 // Writes a named value as the percent-encoded pairs of a query.
 import ../proofs/escapes
-import ../proofs/splitting
 import ../spec/reader { form_decoded, is_for, key_of, value_of }
 import ./encoding { kept_in_query }
 import ./problem { Problem }
@@ -118,10 +117,7 @@ fn joined_pairs(key: Str, texts: [Text], separator: u8, written: Str) -> List<Te
   if texts.any(text => text.has(separator)) { fail :item_has_separator(key) }
   if texts.is_empty() { return [] }
 
-  items = texts.map(text => encode(text))
-  proof splitting.joined_lacks(items, written, '&')
-  proof splitting.joined_lacks(items, written, '#')
-  [encoded_pair(key, items.join(written))]
+  [encoded_pair(key, texts.map(text => encode(text)).join(written))]
 }
 
 fn pair(key: Str, text: Str) -> Text { encoded_pair(key, encode(text)) }
@@ -131,9 +127,7 @@ fn encoded_pair(key: Str, written: Str) -> Text {
   claim is_pair(result) and result.size > 0
   claim key_of(result) == key and value_of(result) == some(form_decoded(written))
 
-  written_key = encode(key)
-  proof cut_join(written_key, '=', written)
-  written_key + "=" + written
+  encode(key) + "=" + written
 }
 
 fn encode(plain: Str) -> Text {

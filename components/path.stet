@@ -34,7 +34,6 @@ pub fn LinkPath.parse(written: Str) -> LinkPath {
   relative = resolved.trim_prefix("/")
   proof dots.removing_dots_adds_nothing(written, '?')
   proof dots.removing_dots_adds_nothing(written, '#')
-  proof splitting.parts_lack(relative, '/', '/')
   proof splitting.parts_lack(relative, '/', '?')
   proof splitting.parts_lack(relative, '/', '#')
   prove every segment in relative.bytes.parts('/') { not is_dot_segment(segment) }
@@ -65,7 +64,6 @@ pub fn LinkPath.add_segments(edit self, plains: [Text]) fails Problem {
   for index, plain in plains {
     invariant kept.is_prefix_of(without_slash(@segments))
       and without_slash(@segments).size == kept.size + index
-    invariant index == 0 or without_slash(@segments) == @segments
 
     @add_segment(plain)
   }
@@ -94,7 +92,6 @@ pub fn LinkPath.add_pieces(edit self, pieces: [Piece]) fails Problem {
 
   check_segment(plain)
   proof url.percent_decoded_matches_spec(written)
-  prove decoded(written) == plain
   @push(written)
 }
 
@@ -121,7 +118,7 @@ pub fn check_segment(plain: Str) fails Problem {
 // some servers then split it at a backslash or cut it at a semicolon, so `a/../..` and `..;a` would
 // climb even though they're encoded.
 fn has_parent_step(plain: [u8]) -> Bool {
-  claim if plain.parts('/').has("..") { result } by { dots.finds_parent_step(plain) }
+  claim if plain.parts('/').has("..") { result }
   claim if result { plain.contains("..") }
 
   for at in 1..plain.size {
@@ -142,7 +139,5 @@ fn is_edge(plain: [u8], at: Int) -> Bool { plain.get(at) is none | some('/' | '\
 pub fn LinkPath.text(self) -> Text {
   claim not result.has('?') and not result.has('#')
 
-  proof splitting.joined_lacks(@segments, "/", '?')
-  proof splitting.joined_lacks(@segments, "/", '#')
   "/" + @segments.join("/")
 }

@@ -25,8 +25,6 @@ pub fn Query.parse(written: Str?) -> Query {
   proved require not (written else "").has('#')
 
   text = written else return Query { pairs: [] }
-  proof splitting.parts_lack(text, '&', '&')
-  proof splitting.parts_lack(text, '&', '#')
   Query { pairs: text.split('&').map(pair => Text(pair)) }
 }
 
@@ -68,9 +66,7 @@ fn without_name(pairs: [Text], name: Str) -> List<Text> {
   claim result == other_pairs(pairs, name)
 
   var kept = List<Text>()
-  for at, pair in pairs {
-    invariant kept == other_pairs(pairs[..at], name)
-
+  for pair in pairs {
     if not belongs_to(pair, name) { kept.push(pair) }
   }
 

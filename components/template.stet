@@ -82,7 +82,6 @@ pub fn add_template(edit path: LinkPath, template: Template) fails Problem {
   for index, tokens in template.segments {
     invariant kept.is_prefix_of(without_slash(path.segments))
       and without_slash(path.segments).size == kept.size + index
-    invariant index == 0 or without_slash(path.segments) == path.segments
 
     path.add_pieces(tokens.map(filled_piece))
   }

@@ -18,14 +18,3 @@ proof fn moving_segments_adds_nothing(input: [u8], output: [u8], c: u8) {
   require c != '/', not input.has(c), not output.has(c)
   claim not url.remove_dot_segments_spec(input, output).has(c)
 }
-
-pub proof fn finds_parent_step(text: [u8]) {
-  claim if text.parts('/').has("..") {
-    any at in 1..text.size {
-      text[at - 1] == '.'
-        and text[at] == '.'
-        and (at == 1 or text[at - 2] == '/')
-        and (at + 1 == text.size or text[at + 1] == '/')
-    }
-  }
-}

@@ -5,8 +5,6 @@ import ../spec/reader { decoded, form_decoded }
 pub proof fn decodes_back(plain: [u8], kept: AsciiSet) {
   require not kept.has('%')
   claim decoded(plain.percent_encoded(kept, false)) == plain
-
-  url.percent_decoded_matches_spec(plain.percent_encoded(kept, false))
 }
 
 pub proof fn decodes_in_pieces(first: [u8], second: [u8]) {
@@ -19,7 +17,6 @@ pub proof fn decodes_back_in_a_form(plain: [u8], kept: AsciiSet) {
   require not kept.has('%'), not kept.has('+')
   claim form_decoded(plain.percent_encoded(kept, false)) == plain
 
-  decodes_back(plain, kept)
   url.percent_decoded_matches_spec(plain.percent_encoded(kept, false))
   only_a_plus_differs(plain.percent_encoded(kept, false))
 }

@@ -38,12 +38,7 @@ pub proof fn joined_length(steps: [[u8]]) {
   claim steps.join("/").size == length(steps) - 1
 }
 
-proof fn parts_length(path: [u8]) {
-  claim length(path.parts('/')) == path.size + 1
-
-  parts_rejoin(path, path.parts('/'), "/")
-  joined_length(path.parts('/'))
-}
+proof fn parts_length(path: [u8]) { claim length(path.parts('/')) == path.size + 1 }
 
 pub proof fn parents_length(steps: [[u8]]) {
   require every step in steps { step == ".." }
@@ -97,15 +92,9 @@ proof fn all_steps_pay(folders: [[u8]], steps: [[u8]]) {
     prove never_left(folders, steps) == min(kept, reached.size)
     if decoded(last) == ".." {
       prove reached == all_but_last(before)
-      prove if kept < before.size { length(reached[kept..]) <= length(before[kept..]) }
-      prove pays_its_way(folders, steps)
-    } else if decoded(last) == "." {
-      prove reached == before
-      prove pays_its_way(folders, steps)
-    } else {
+    } else if decoded(last) != "." {
       prove reached == before + [last]
       prove length(reached[kept..]) == length(before[kept..]) + last.size + 1
-      prove pays_its_way(folders, steps)
     }
   } else {
     walking.names_descend([], folders)

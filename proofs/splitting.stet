@@ -30,11 +30,9 @@ pub proof fn splits_back(parts: Components) {
   spec after_scheme = marked("//", parts.authority, "") + parts.path
   spec before_query = marked("", parts.scheme, ":") + after_scheme
   spec before_fragment = before_query + marked("?", parts.query, "")
-  prove recompose(parts) == before_fragment + marked("#", parts.fragment, "")
   cuts_back(before_fragment, '#', parts.fragment)
   cuts_back(before_query, '?', parts.query)
   cut_join(parts.scheme else [], ':', after_scheme)
-  prove cut_scheme(before_query).0 == parts.scheme and cut_scheme(before_query).1 == after_scheme
   prove cut_authority(after_scheme).0 == parts.authority
     and cut_authority(after_scheme).1 == parts.path
 }
@@ -43,19 +41,13 @@ proof fn cuts_back(before: [u8], mark: u8, after: [u8]?) {
   require not before.has(mark)
   claim (before + marked([mark], after, "")).cut(mark).0 == before
   claim (before + marked([mark], after, "")).cut(mark).1 == after
-
-  cut_join(before, mark, after else [])
 }
 
 pub proof fn joined_parts(items: [[u8]], separator: u8) {
   require items.size > 0, every item in items { not item.has(separator) }
   claim items.join([separator]).parts(separator) == items
 
-  parts_one(items[items.size - 1], separator)
-  if items.size > 1 {
-    joined_parts(items[..items.size - 1], separator)
-    parts_join(items[..items.size - 1].join([separator]), separator, items[items.size - 1])
-  }
+  if items.size > 1 { joined_parts(items[..items.size - 1], separator) }
 }
 
 pub proof fn joined_lacks(items: [[u8]], separator: [u8], c: u8) {
@@ -108,8 +100,4 @@ pub spec fn is_as_split(parts: Components) -> Bool {
 
 pub proof fn joins_back(text: [u8]) {
   claim recompose(split(text)).size == text.size and is_as_split(split(text))
-
-  cut_is(text, '#')
-  cut_is(text.cut('#').0, '?')
-  cut_is(text.cut('#').0.cut('?').0, ':')
 }

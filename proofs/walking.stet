@@ -5,10 +5,7 @@ pub proof fn names_descend(before: [[u8]], names: [[u8]]) {
   require every name in names { not is_dot_segment(name) }
   claim without_dots(before + names) == without_dots(before) + names
 
-  if names.size > 0 {
-    names_descend(before, names[..names.size - 1])
-    prove (before + names)[..before.size + names.size - 1] == before + names[..names.size - 1]
-  }
+  if names.size > 0 { names_descend(before, names[..names.size - 1]) }
 }
 
 pub proof fn parents_climb(folders: [[u8]], parents: [[u8]]) {
@@ -22,24 +19,18 @@ pub proof fn parents_climb(folders: [[u8]], parents: [[u8]]) {
     names_descend([], folders)
   } else {
     parents_climb(folders, parents[..parents.size - 1])
-    prove (folders + parents)[..folders.size + parents.size - 1]
-      == folders + parents[..parents.size - 1]
   }
 }
 
 pub proof fn a_dot_stays(before: [[u8]]) {
   claim without_dots(before + ["."]) == without_dots(before)
-
-  prove decoded(".") == "."
 }
 
 pub proof fn names_lead_to_themselves(names: [[u8]]) {
   require every name in names { not is_dot_segment(name) }
   claim walk(names) == names and walk(["."] + names) == if names.size == 0 { [""] } else { names }
 
-  names_descend([], names)
   a_dot_stays([])
-  names_descend(["."], names)
 }
 
 pub proof fn adds_no_slash(steps: [[u8]]) {
