@@ -87,7 +87,6 @@ proof fn all_steps_pay(folders: [[u8]], steps: [[u8]]) {
     spec reached = without_dots(folders + steps)
     all_steps_pay(folders, earlier)
     decoding_never_grows(last)
-    prove (folders + steps)[..folders.size + earlier.size] == folders + earlier
     prove length(steps) == length(earlier) + last.size + 1
     prove never_left(folders, steps) == min(kept, reached.size)
     if decoded(last) == ".." {

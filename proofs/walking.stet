@@ -29,8 +29,6 @@ pub proof fn a_dot_stays(before: [[u8]]) {
 pub proof fn names_lead_to_themselves(names: [[u8]]) {
   require every name in names { not is_dot_segment(name) }
   claim walk(names) == names and walk(["."] + names) == if names.size == 0 { [""] } else { names }
-
-  a_dot_stays([])
 }
 
 pub proof fn adds_no_slash(steps: [[u8]]) {
