@@ -15,3 +15,27 @@
 4. Repeated query keys keep their order, and setting one key leaves the others alone.
 5. An empty value never looks like an absent one.
 6. What I put in a segment, a query or a fragment is what the other side decodes.
+
+## Other rules
+- A base needs a scheme and a host. `file:` is refused, since browsers resolve links there by other
+  rules. A host has to be ASCII, so give an international one in Punycode.
+- The default ports are those of http, https, ws, wss and ftp. Only under those schemes is the host
+  put in lowercase. An empty path becomes `/` under every scheme.
+- A base keeps its user, its query and its fragment, and the spelling of its escapes. What a URL
+  can't hold, such as a space or a brace, is encoded, so a base has no slots.
+- Links are compared by their spelling: `/%7Ea` and `/~a` are different paths, and so are `/a` and
+  `/a/`. For the same reason, the root of another host is `//host/` and not `//host`.
+- If a link from the page's folder is as short as one from the root, it's the one that's chosen.
+- A base's trailing slash makes no difference to what's appended. A template's leading slash
+  doesn't go back to the root.
+- A supplied segment or slot value keeps only letters, digits and `-._~` unencoded. A query also
+  keeps `/?:@`, and a fragment those and `!$&()*+,;=`. A space is always `%20`.
+- A `..` is a whole part of a segment if it has an end, `/`, `\` or `;` on each side.
+- A slot's name has ASCII letters, digits, `_`, `-` and `.`, and doesn't begin with a dot. A slot
+  can't be empty or filled twice. A template can't have `?`, `#`, `%`, or an empty or dot segment.
+- A query name can't be empty. A field's name can't be empty or have a bracket.
+- `set` and `without` also remove a name's items and fields, such as `page[size]` for `page`. They
+  compare keys after decoding, with `+` as a space.
+- An item that contains its list's separator is refused in the comma, space and pipe styles.
+- An absent item of an indexed list leaves a gap in the indexes. A list or a record that holds only
+  absent values is written as an empty one.
