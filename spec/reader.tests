@@ -1,25 +1,45 @@
-// The proofs are only as good as the reader, so it's compared with the standard library's.
+// The proofs are only as good as the reader, so it's compared with the standard library's. That one
+// also repairs its input and puts it in lowercase, so these pages and pieces need neither.
 
-fn followed(page: Str, reference: Str) -> Text? {
+table Page | address: Str {
+  root     | "https://h/"
+  deep     | "https://h/a/b/c?q#f"
+  blanks   | "https://h//a/"
+}
+
+table Piece   | spelling: Str {
+  nothing     | ""
+  name        | "a"
+  dot         | "."
+  dots        | ".."
+  escaped_dot | "%2e"
+  slash       | "/"
+  slashes     | "//"
+  parent      | "/.."
+  query       | "?"
+  fragment    | "#"
+  scheme      | "x:"
+}
+
+fn spelled(pieces: [Piece]) -> Text { pieces.map(piece => piece.spelling).join("") }
+
+fn followed(page: Page, pieces: [Piece]) -> Text? {
   // The library also drops the colon of an empty port, which is no part of resolving.
-  spec has_empty_port = (split(reference).authority else []).ends_with(":")
+  spec has_empty_port = (split(spelled(pieces)).authority else []).ends_with(":")
 
-  tested claim if result is some(reached)
-      and split(reached).authority is not none
-      and not has_empty_port {
-    reached == resolve(page, reference)
+  tested claim if result is some(reached) and split(reached).authority is not none {
+    has_empty_port or reached == resolve(page.address, spelled(pieces))
   }
 
-  url.resolve(page, reference)
+  url.resolve(page.address, spelled(pieces))
 }
 
 test "the reader resolves a reference as the standard library does" {
-  pieces = ["", "a", ".", "..", "%2e", "/", "//", "?", "#", "x:"]
-  page = each("https://h/", "https://h/a/b/c?q#f", "https://h//a/")
-  for first in pieces {
-    for second in pieces {
-      for third in pieces {
-        for fourth in ["", "a", "/", "/.."] { _ = followed(page, "{first}{second}{third}{fourth}") }
+  page = each(Page.all)
+  for first in Piece.all {
+    for second in Piece.all {
+      for third in Piece.all {
+        for fourth in Piece.all { _ = followed(page, [first, second, third, fourth]) }
       }
     }
   }
