@@ -65,6 +65,13 @@ pub proof fn a_template_adds_only_its_segments(link: Link, template: Template) {
   }
 }
 
+pub proof fn a_trailing_slash_changes_nothing_else(link: Link) {
+  spec after = link.trailing_slash().text()
+
+  claim differs_only_in_path(link.text(), after)
+  claim segments_of(after) == without_slash(segments_of(link.text())) + [""]
+}
+
 pub proof fn a_relative_link_resolves_to_its_target(target: Link, page: Link) {
   claim resolve(page.text(), target.relative_to(page)) == target.text()
 }
@@ -96,6 +103,10 @@ pub proof fn without_removes_only_its_name(link: Link, name: Str) {
   claim pairs_in(link.without(name).text()) == other_pairs(pairs_in(link.text()), name)
 }
 
+pub proof fn without_query_removes_only_the_query(link: Link) {
+  claim split(link.without_query().text()) == Components { ..split(link.text()), query: none }
+}
+
 pub proof fn a_fragment_reads_back(link: Link, value: Str) {
   spec after = split(link.fragment(value).text())
 
@@ -103,6 +114,10 @@ pub proof fn a_fragment_reads_back(link: Link, value: Str) {
   claim after.fragment is some(written) and decoded(written) == value
 
   escapes.decodes_back(value, kept_in_fragment)
+}
+
+pub proof fn without_fragment_removes_only_the_fragment(link: Link) {
+  claim split(link.without_fragment().text()) == Components { ..split(link.text()), fragment: none }
 }
 
 pub proof fn no_shorter_link_resolves_to_it(target: Link, page: Link, reference: [u8]) {
