@@ -3,7 +3,7 @@ import url
 import ./components/encoding { kept_in_fragment }
 import ./components/pairs { stand_for }
 import ./components/path { without_slash }
-import ./linkparts { Link, ListStyle, Template, Value }
+import ./linkparts { Link, ListStyle, QueryValue, Record, Template, Value }
 import ./proofs/escapes
 import ./proofs/shortness
 import ./proofs/splitting
@@ -74,6 +74,38 @@ pub proof fn a_trailing_slash_changes_nothing_else(link: Link) {
 
 pub proof fn a_relative_link_resolves_to_its_target(target: Link, page: Link) {
   claim resolve(page.text(), target.relative_to(page)) == target.text()
+}
+
+// What `set`, `add` and `Record.field` make of a caller's value.
+fn converted(value: any QueryValue) -> Value { value.query_value() }
+
+spec fn is_text(value: Value, expected: [u8]) -> Bool { value is :text(text) and text == expected }
+
+pub proof fn a_text_or_a_bool_is_never_absent(borrowed: Str, owned: Text, is_on: Bool) {
+  claim is_text(converted(borrowed), borrowed) and is_text(converted(owned), owned)
+  claim is_text(converted(is_on), if is_on { "true" } else { "false" })
+}
+
+pub proof fn an_integer_is_its_digits(int: Int, signed: i32, a: u8, b: u16, c: u32, d: u64) {
+  claim is_text(converted(int), signed_decimal(int))
+  claim is_text(converted(signed), signed_decimal(signed))
+  claim is_text(converted(a), signed_decimal(a))
+  claim is_text(converted(b), signed_decimal(b))
+  claim is_text(converted(c), signed_decimal(c))
+  claim is_text(converted(d), signed_decimal(d))
+}
+
+pub proof fn only_none_is_absent(optional: Text?) {
+  claim converted(optional) == if optional is some(text) { Value.text(text) } else { :absent }
+}
+
+pub proof fn a_list_keeps_its_items(items: List<Value>) { claim converted(items) == :list(items) }
+
+pub proof fn a_field_goes_after_the_others(record: Record, name: Str, value: Value) {
+  spec fields = record.field(name, value).fields
+
+  claim record.fields.is_prefix_of(fields) and fields.size == record.fields.size + 1
+  claim fields.last() is some(last) and last.name == name and last.value == value
 }
 
 spec fn differs_only_in_query(before: [u8], after: [u8]) -> Bool {
