@@ -8,8 +8,8 @@ import ./proofs/escapes
 import ./proofs/shortness
 import ./proofs/splitting
 import ./spec/reader {
-  Components, decoded, follow, is_dot_segment, other_pairs, pairs_for, pairs_in, resolve,
-  segments_of, split,
+  Components, decoded, follow, implied_port, is_dot_segment, marked, other_pairs, pairs_for,
+  pairs_in, port_of, port_reached, resolve, segments_of, split,
 }
 
 spec fn differs_only_in_path(before: [u8], after: [u8]) -> Bool {
@@ -22,6 +22,47 @@ spec fn adds_segments(before: [u8], after: [u8], count: Int) -> Bool {
   differs_only_in_path(before, after)
     and kept.is_prefix_of(segments_of(after))
     and segments_of(after).size == kept.size + count
+}
+
+// The address as the standard library reads it, once what a URL can't hold has been encoded.
+spec fn repaired(address: Str) -> [u8] { url.repair_spec(address.trim(), false, false) }
+
+pub proof fn no_link_has_a_default_port(link: Link) {
+  spec parts = split(link.text())
+
+  claim if port_of(parts.authority else []) is some(digits) {
+    parsed_int(digits) is some(port) and implied_port(parts.scheme else []) != some(port)
+  }
+}
+
+pub proof fn a_base_leads_to_the_same_port(address: Str) {
+  spec given = repaired(address)
+  spec scheme = (given.url_scheme() else []).lower_ascii()
+
+  claim if Link.parse(address) returns link {
+    split(link.text()).scheme == some(scheme)
+      and port_reached(link.text()) == (given.url_port() else implied_port(scheme))
+  }
+}
+
+pub proof fn a_base_keeps_its_user_and_host(address: Str) {
+  spec given = repaired(address)
+  spec host = given.url_host() else []
+  spec is_web = implied_port((given.url_scheme() else []).lower_ascii()) is not none
+  spec user_and_host = marked("", given.url_user(), "@")
+    + if is_web { host.lower_ascii() } else { host }
+
+  claim if Link.parse(address) returns link {
+    split(link.text()).authority is some(authority)
+      and authority == user_and_host + marked(":", port_of(authority), "")
+  }
+}
+
+pub proof fn a_base_keeps_its_query_and_fragment(address: Str) {
+  claim if Link.parse(address) returns link {
+    split(link.text()).query == repaired(address).url_query()
+      and split(link.text()).fragment == repaired(address).url_fragment()
+  }
 }
 
 pub proof fn no_link_has_a_dot_segment(link: Link) {

@@ -23,8 +23,10 @@ pub spec fn Query.component(self) -> [u8]? {
 
 pub fn Query.parse(written: Str?) -> Query {
   proved require not (written else "").has('#')
+  claim result.component() == if written is some(text) { some(text.bytes) } else { none }
 
   text = written else return Query { pairs: [] }
+  proof parts_rejoin(text, text.bytes.parts('&'), "&")
   Query { pairs: text.split('&').map(pair => Text(pair)) }
 }
 

@@ -33,6 +33,29 @@ pub spec fn cut_authority(text: [u8]) -> ([u8]?, [u8]) {
   (some(rest[..end]), rest[end..])
 }
 
+// The digits after an authority's host (section 3.2.3). A colon in the user or in an IPv6 address
+// doesn't begin a port.
+pub spec fn port_of(authority: [u8]) -> [u8]? {
+  after = authority.cut_last(':').1 else return none
+  if after.has('@') or after.has(']') { none } else { some(after) }
+}
+
+// The port that a client connects to if the URL names none, from IANA's registry.
+pub spec fn implied_port(scheme: [u8]) -> Int? {
+  if scheme == "ftp" { return 21 }
+  if scheme == "http" or scheme == "ws" { return 80 }
+  if scheme == "https" or scheme == "wss" { return 443 }
+  none
+}
+
+// The port that a client connects to.
+pub spec fn port_reached(address: [u8]) -> Int? {
+  digits = port_of(split(address).authority else [])
+    else return implied_port(split(address).scheme else [])
+
+  parsed_int(digits)
+}
+
 // Joins the components again (section 5.3).
 pub spec fn recompose(parts: Components) -> [u8] {
   marked("", parts.scheme, ":")

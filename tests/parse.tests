@@ -16,6 +16,25 @@ test "a default port is dropped, and any other is kept" {
   expect reread("redis://cache:80/0") == "redis://cache:80/0"
 }
 
+test "a port is dropped only under its own scheme, whatever comes before it" {
+  (scheme, usual) = each(
+    ("http", 80),
+    ("https", 443),
+    ("ws", 80),
+    ("wss", 443),
+    ("ftp", 21),
+    ("httpx", -1),
+    ("ssh", -1),
+  )
+
+  host = each("h", "h80", "10.0.0.80", "[::80]", "ann@h", "ann:443@[::1]")
+  for port in [0, 8, 20, 21, 22, 44, 79, 80, 81, 180, 443, 800, 4430, 8080, 8443, 65535] {
+    expected = if port == usual { "{scheme}://{host}/" } else { "{scheme}://{host}:{port}/" }
+    expect reread("{scheme}://{host}:{port}") == expected
+    expect reread("{scheme.upper_ascii()}://{host}:{port.zero_pad(5)}/") == expected
+  }
+}
+
 test "only the scheme and a web host are put in lowercase" {
   expect reread("HTTP://Ann:Pw@EXAMPLE.com/A?B=C#D") == "http://Ann:Pw@example.com/A?B=C#D"
   expect reread("IPFS://QmHash/A") == "ipfs://QmHash/A"
