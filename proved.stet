@@ -2,14 +2,14 @@
 import url
 import ./components/encoding { kept_in_fragment }
 import ./components/pairs { stand_for }
-import ./components/path { without_slash }
+import ./components/path { is_data, without_slash }
 import ./linkparts { Link, ListStyle, QueryValue, Record, Template, Value }
 import ./proofs/escapes
 import ./proofs/shortness
 import ./proofs/splitting
 import ./spec/reader {
   Components, decoded, follow, implied_port, is_dot_segment, marked, other_pairs, pairs_for,
-  pairs_in, port_of, port_reached, resolve, segments_of, split,
+  pairs_in, port_of, port_reached, resolve, segments_of, split, stays_inside,
 }
 
 spec fn differs_only_in_path(before: [u8], after: [u8]) -> Bool {
@@ -22,6 +22,10 @@ spec fn adds_segments(before: [u8], after: [u8], count: Int) -> Bool {
   differs_only_in_path(before, after)
     and kept.is_prefix_of(segments_of(after))
     and segments_of(after).size == kept.size + count
+}
+
+spec fn added_segments(before: [u8], after: [u8]) -> [[u8]] {
+  segments_of(after)[min(without_slash(segments_of(before)).size, segments_of(after).size)..]
 }
 
 // The address as the standard library reads it, once what a URL can't hold has been encoded.
@@ -81,6 +85,7 @@ pub proof fn a_segment_stays_one_segment(link: Link, value: Str) {
 // Returns whether `segment` accepted the value.
 pub fn a_segment_never_climbs(link: Link, value: Str) -> Bool {
   // That holds even for a server that decodes the path before it splits it.
+  claim result == stays_inside(value)
   claim if result { value != "" and not value.bytes.parts('/').has("..") }
   claim if value != "" and value != "." and not value.contains("..") { result }
 
@@ -91,8 +96,18 @@ pub fn a_segment_never_climbs(link: Link, value: Str) -> Bool {
 pub proof fn each_name_is_one_segment(link: Link, names: [Str]) {
   require names.size > 0
   claim if link.segments(names) returns longer {
-    adds_segments(link.text(), longer.text(), names.size)
+    adds_segments(link.text(), longer.text(), names.size) and every at, name in names {
+      is_data(added_segments(link.text(), longer.text())[at], name)
+    }
   }
+}
+
+// Returns whether `segments` accepted the names.
+pub fn no_name_climbs(link: Link, names: [Str]) -> Bool {
+  claim result == every name in names { stays_inside(name) }
+
+  _ = link.segments(names) catch _ { return false }
+  true
 }
 
 pub proof fn a_slot_adds_no_segment(template: Template, name: Str, value: Str) {

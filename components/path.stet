@@ -3,7 +3,7 @@ import url
 import ../proofs/dots
 import ../proofs/escapes
 import ../proofs/splitting
-import ../spec/reader { decoded, is_dot_segment, is_undivided }
+import ../spec/reader { climbs, decoded, is_dot_segment, is_undivided, stays_inside }
 import ./encoding { kept_in_segment, kept_in_template }
 import ./problem { Problem }
 
@@ -15,6 +15,11 @@ pub type LinkPath { pub readonly segments: List<Text> }
 
 pub spec fn is_segment(written: [u8]) -> Bool {
   is_undivided(written) and not is_dot_segment(written)
+}
+
+// Whether the segment decodes to the text, and has nothing that a server would take for syntax.
+pub spec fn is_data(written: [u8], plain: [u8]) -> Bool {
+  url.is_safe_component(written) and decoded(written) == plain
 }
 
 // The segments that stay when another is appended.
@@ -44,6 +49,7 @@ pub fn LinkPath.parse(written: Str) -> LinkPath {
 pub fn LinkPath.add_segment(edit self, plain: Str) fails Problem {
   spec encoded = plain.bytes.percent_encoded(kept_in_segment, false)
 
+  claim succeeds == stays_inside(plain)
   claim if succeeds { @segments == without_slash(old @segments) + [encoded] }
   claim if succeeds {
     encoded.size > 0 and url.is_safe_component(encoded) and decoded(encoded) == plain
@@ -57,13 +63,26 @@ pub fn LinkPath.add_segment(edit self, plain: Str) fails Problem {
 pub fn LinkPath.add_segments(edit self, plains: [Text]) fails Problem {
   spec kept = without_slash(old @segments)
 
+  claim succeeds == every plain in plains { stays_inside(plain) }
+  claim if plains.size == 0 { @segments == old @segments }
   claim if succeeds and plains.size > 0 {
-    kept.is_prefix_of(@segments) and @segments.size == kept.size + plains.size
+    kept.is_prefix_of(@segments)
+      and @segments.size == kept.size + plains.size
+      and every at, plain in plains { is_data(@segments[kept.size + at], plain) }
   }
 
   for index, plain in plains {
     invariant kept.is_prefix_of(without_slash(@segments))
       and without_slash(@segments).size == kept.size + index
+    invariant if index > 0 {
+      without_slash(@segments) == @segments
+    } else {
+      @segments == old @segments
+    }
+
+    invariant every at in 0..index {
+      stays_inside(plains[at]) and is_data(@segments[kept.size + at], plains[at])
+    }
 
     @add_segment(plain)
   }
@@ -110,6 +129,8 @@ fn LinkPath.push(edit self, take segment: Text) {
 // Refuses what encoding can't make safe. An empty segment would name the folder that it's in, and
 // browsers read %2E as a dot.
 pub fn check_segment(plain: Str) fails Problem {
+  claim succeeds == stays_inside(plain)
+
   if plain.is_empty() { fail :empty_segment }
   if plain == "." or has_parent_step(plain) { fail :dot_segment }
 }
@@ -120,13 +141,17 @@ pub fn check_segment(plain: Str) fails Problem {
 fn has_parent_step(plain: [u8]) -> Bool {
   claim if plain.parts('/').has("..") { result }
   claim if result { plain.contains("..") }
+  claim result == climbs(plain)
 
   for at in 1..plain.size {
+    invariant if climbs(plain) { at <= dots.first_parent_step(plain) + 1 }
+
     if plain[at - 1] == '.'
         and plain[at] == '.'
         and is_edge(plain, at - 2)
         and is_edge(plain, at + 1) {
       prove appears_at(plain, "..", at - 1)
+      proof dots.a_parent_step_climbs(plain, at - 1)
       return true
     }
   }

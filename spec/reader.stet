@@ -76,6 +76,13 @@ pub spec fn is_dot_segment(segment: [u8]) -> Bool {
   decoded(segment) == "." or decoded(segment) == ".."
 }
 
+// Whether a server could go up a folder, if it decodes a segment and then splits it at slashes,
+// backslashes and semicolons.
+pub spec fn climbs(plain: [u8]) -> Bool { plain.split_where(c => c is '/' | '\\' | ';').has("..") }
+
+// Whether a segment that decodes to this text names something inside its folder.
+pub spec fn stays_inside(plain: [u8]) -> Bool { plain != "" and plain != "." and not climbs(plain) }
+
 // Whether the text has none of the delimiters that end a segment, a scheme or an authority.
 pub spec fn is_undivided(text: [u8]) -> Bool {
   not text.has('/') and not text.has('?') and not text.has('#')

@@ -85,3 +85,16 @@ test "a parser finds the same host, and one more segment that decodes to the val
   expect written.bytes.find_in(ascii_set(`/\?#;`)) is none
   expect written.percent_decode() == plain
 }
+
+test "segments does what segment does to each name" (names: List<List<Piece>>) {
+  plains = names.map(pieces => pieces.map(spelled).join(""))
+  var link = api()
+  for plain in plains {
+    link = link.segment(plain) catch problem {
+      expect api().segments(plains) fails problem
+      return
+    }
+  }
+
+  expect api().segments(plains) == link
+}
