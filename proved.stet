@@ -3,6 +3,7 @@ import url
 import ./components/encoding { kept_in_fragment }
 import ./components/pairs { stand_for }
 import ./components/path { is_data, without_slash }
+import ./components/template { is_ready, is_written_as, tokens_of }
 import ./linkparts { Link, ListStyle, QueryValue, Record, Template, Value }
 import ./proofs/escapes
 import ./proofs/shortness
@@ -118,7 +119,19 @@ pub proof fn a_template_adds_only_its_segments(link: Link, template: Template) {
   require template.size() > 0
   claim if link.append(template) returns longer {
     adds_segments(link.text(), longer.text(), template.size())
+      and (every at, tokens in tokens_of(template) {
+        is_written_as(added_segments(link.text(), longer.text())[at], tokens)
+      })
+      and (template.size() == tokens_of(template).size or segments_of(longer.text()).last() == "")
   }
+}
+
+// Returns whether `append` accepted the template.
+pub fn no_slot_climbs(link: Link, template: Template) -> Bool {
+  claim result == every tokens in tokens_of(template) { is_ready(tokens) }
+
+  _ = link.append(template) catch _ { return false }
+  true
 }
 
 pub proof fn a_trailing_slash_changes_nothing_else(link: Link) {

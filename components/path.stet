@@ -3,7 +3,9 @@ import url
 import ../proofs/dots
 import ../proofs/escapes
 import ../proofs/splitting
-import ../spec/reader { climbs, decoded, is_dot_segment, is_undivided, stays_inside }
+import ../spec/reader {
+  climbs, decoded, is_dot_segment, is_undivided, pchar, unreserved, stays_inside,
+}
 import ./encoding { kept_in_segment, kept_in_template }
 import ./problem { Problem }
 
@@ -91,16 +93,29 @@ pub fn LinkPath.add_segments(edit self, plains: [Text]) fails Problem {
 // A piece of a segment, which is either outside text or a template's own.
 pub data Piece { plain: Text, is_supplied: Bool }
 
+pub spec fn plain_of(pieces: [Piece]) -> [u8] { pieces.flat_map(piece => piece.plain.bytes) }
+
+// A template's own punctuation is written as it is, and none of a value's is.
+pub spec fn spelling_of(pieces: [Piece]) -> [u8] {
+  pieces.flat_map(
+    piece => piece.plain.bytes.percent_encoded(
+      if piece.is_supplied { unreserved } else { pchar },
+      false,
+    )
+  )
+}
+
 // Appends the pieces as one segment. It's checked as a whole, since two dots may be in two pieces.
 pub fn LinkPath.add_pieces(edit self, pieces: [Piece]) fails Problem {
-  claim if succeeds {
-    @segments.last() is some(last)
-      and last.size > 0
-      and @segments == without_slash(old @segments) + [last]
-  }
+  spec spelling = spelling_of(pieces)
+
+  claim succeeds == stays_inside(plain_of(pieces))
+  claim if succeeds { @segments == without_slash(old @segments) + [spelling] }
+  claim if succeeds { spelling.size > 0 and decoded(spelling) == plain_of(pieces) }
 
   var plain = "", written = ""
-  for piece in pieces {
+  for index, piece in pieces {
+    invariant plain == plain_of(pieces[..index]) and written == spelling_of(pieces[..index])
     invariant is_undivided(written) and written.bytes.percent_decoded(false) == some(plain.bytes)
 
     kept = if piece.is_supplied { kept_in_segment } else { kept_in_template }

@@ -1,15 +1,37 @@
 // Paths with named slots, such as `users/{user}/files/{name}.json`.
-import ./path { LinkPath, Piece, check_segment, without_slash }
+import ../spec/reader { decoded, stays_inside }
+import ./path { LinkPath, Piece, check_segment, plain_of, spelling_of, without_slash }
 import ./problem { Problem }
 
 // A path is split into segments before any slot is filled, so no value can add one.
 pub type Template { segments: List<List<Token>>, ends_with_slash: Bool }
 
-type Token = slot(name: Text) | piece(Piece)
+pub type Token = slot(name: Text) | piece(Piece)
 
 // How many segments the template adds to a path, counting an empty one for a slash at the end.
 pub spec fn Template.size(self) -> Int {
   @segments.size + if @ends_with_slash { 1 } else { 0 }
+}
+
+// Each segment's tokens. A slash at the end isn't among them.
+pub spec fn tokens_of(template: Template) -> [[Token]] { template.segments }
+
+// The pieces of a segment whose slots are all filled.
+pub spec fn pieces_in(tokens: [Token]) -> [Piece] {
+  tokens.map(token => match token {
+    :slot(_) => Piece { plain: "", is_supplied: true }
+    :piece(piece) => piece
+  })
+}
+
+// Whether a segment has no open slot, and stays inside its folder.
+pub spec fn is_ready(tokens: [Token]) -> Bool {
+  (every token in tokens { token is :piece(_) }) and stays_inside(plain_of(pieces_in(tokens)))
+}
+
+// Whether the segment is written as its pieces are, and decodes to their texts.
+pub spec fn is_written_as(written: [u8], tokens: [Token]) -> Bool {
+  written == spelling_of(pieces_in(tokens)) and decoded(written) == plain_of(pieces_in(tokens))
 }
 
 // A `?` or a `#` would look like the end of the path, and a `%` like an escape, but they'd be
@@ -75,13 +97,30 @@ pub fn Template.fill(take self, name: Str, value: any Shown) -> Template fails P
 pub fn add_template(edit path: LinkPath, template: Template) fails Problem {
   spec kept = without_slash((old path).segments)
 
+  claim succeeds == every tokens in template.segments { is_ready(tokens) }
+  claim if template.size() == 0 { path.segments == (old path).segments }
   claim if succeeds and template.size() > 0 {
-    kept.is_prefix_of(path.segments) and path.segments.size == kept.size + template.size()
+    kept.is_prefix_of(path.segments)
+      and path.segments.size == kept.size + template.size()
+      and (every at, tokens in template.segments {
+        is_written_as(path.segments[kept.size + at], tokens)
+      })
+      and (not template.ends_with_slash or path.segments.last() == "")
   }
 
   for index, tokens in template.segments {
     invariant kept.is_prefix_of(without_slash(path.segments))
       and without_slash(path.segments).size == kept.size + index
+    invariant if index > 0 {
+      without_slash(path.segments) == path.segments
+    } else {
+      path.segments == (old path).segments
+    }
+
+    invariant every at in 0..index {
+      is_ready(template.segments[at])
+        and is_written_as(path.segments[kept.size + at], template.segments[at])
+    }
 
     path.add_pieces(tokens.map(filled_piece))
   }

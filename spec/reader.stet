@@ -69,6 +69,13 @@ pub spec fn marked(before: [u8], component: [u8]?, after: [u8]) -> [u8] {
   if component is some(text) { before + text + after } else { [] }
 }
 
+// The characters that mean nothing in any component (section 2.3).
+pub const unreserved =
+  ascii_set("ABCDEFGHIJKLMNOPQRSTUVWXYZabcdefghijklmnopqrstuvwxyz0123456789-._~")
+
+// All that a segment can hold unencoded (section 3.3).
+pub const pchar = ascii_set_where(c => unreserved.has(c) or "!$&'()*+,;=:@".has(c))
+
 pub spec fn decoded(text: [u8]) -> [u8] { url.percent_decode_spec(text) }
 
 // As in browsers, a dot may be spelled %2e.

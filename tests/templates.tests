@@ -28,6 +28,18 @@ test "a template's own punctuation is kept, and a value's is encoded" {
     == "/v1/@%40a/b%C3%BCcher/7%3Adelete:publish"
 }
 
+test "a route may use any punctuation that a segment can hold" {
+  route = Template.parse(`Users('{id}')/$count`)
+  expect path_of(route.fill("id", "o'b")) == "/v1/Users('o%27b')/$count"
+  expect path_of(Template.parse("!$&'()*+,;=:@")) == "/v1/!$&'()*+,;=:@"
+}
+
+test "a value can't climb out of its slot" {
+  route = Template.parse(each(`{a}`, `users/{a}/files`, `x;{a};y`))
+  value = each("..", "../x", "x/..", "x/../../y", `..\x`, "..;x")
+  expect api().append(route.fill("a", value)) fails :dot_segment
+}
+
 test "a value is never read as a slot" {
   route = Template.parse(`{a}/{b}`).fill("a", `{b}`).fill("b", "x")
   expect path_of(route) == "/v1/%7Bb%7D/x"
