@@ -3,7 +3,7 @@ import url
 import ./components/encoding { kept_in_fragment }
 import ./components/pairs { stand_for }
 import ./components/path { is_data, without_slash }
-import ./components/template { is_ready, is_written_as, tokens_of }
+import ./components/template { are_read_from, is_ready, is_written_as, tokens_of, with_value }
 import ./linkparts { Link, ListStyle, QueryValue, Record, Template, Value }
 import ./proofs/escapes
 import ./proofs/shortness
@@ -113,6 +113,32 @@ pub fn no_name_climbs(link: Link, names: [Str]) -> Bool {
 
 pub proof fn a_slot_adds_no_segment(template: Template, name: Str, value: Str) {
   claim if template.fill(name, value) returns filled { filled.size() == template.size() }
+}
+
+pub proof fn a_template_is_its_pattern(pattern: Str) {
+  spec written = pattern.trim_prefix("/").parts('/')
+
+  claim if Template.parse(pattern) returns template {
+    template.size() == (if pattern == "" { 0 } else { written.size })
+      and tokens_of(template).size == without_slash(written).size
+      and every at, tokens in tokens_of(template) { are_read_from(tokens, written[at]) }
+  }
+}
+
+pub proof fn a_value_lands_in_its_slots(template: Template, name: Str, value: Str) {
+  claim if template.fill(name, value) returns filled {
+    tokens_of(filled).size == tokens_of(template).size and every at, tokens in tokens_of(template) {
+      tokens_of(filled)[at] == with_value(tokens, name, value)
+    }
+  }
+}
+
+// Returns whether `fill` accepted the value.
+pub fn an_open_slot_takes_any_text(template: Template, name: Str, value: Str) -> Bool {
+  claim result == (value != "" and any tokens in tokens_of(template) { tokens.has(:slot(name)) })
+
+  _ = template.fill(name, value) catch _ { return false }
+  true
 }
 
 pub proof fn a_template_adds_only_its_segments(link: Link, template: Template) {

@@ -1,4 +1,5 @@
 // Paths with named slots, such as `users/{user}/files/{name}.json`.
+import ../proofs/splitting
 import ../spec/reader { decoded, stays_inside }
 import ./path { LinkPath, Piece, check_segment, plain_of, spelling_of, without_slash }
 import ./problem { Problem }
@@ -34,6 +35,37 @@ pub spec fn is_written_as(written: [u8], tokens: [Token]) -> Bool {
   written == spelling_of(pieces_in(tokens)) and decoded(written) == plain_of(pieces_in(tokens))
 }
 
+// The tokens, with the value in place of each slot that has the name.
+pub spec fn with_value(tokens: [Token], name: Str, value: Str) -> [Token] {
+  tokens.map(token => if token == :slot(name) {
+    Token.piece(Piece { plain: value, is_supplied: true })
+  } else {
+    token
+  })
+}
+
+// Whether the tokens are those of a pattern's segment: a slot for each name in braces, and the
+// template's own text for all the rest.
+pub spec fn are_read_from(tokens: [Token], written: [u8]) -> Bool {
+  pattern_of(tokens) == written and every token in tokens { is_as_parsed(token) }
+}
+
+spec fn pattern_of(tokens: [Token]) -> [u8] { tokens.flat_map(token => source_of(token)) }
+
+spec fn source_of(token: Token) -> [u8] {
+  match token {
+    :slot(name) => "\{" + name.bytes + "}"
+    :piece(piece) => piece.plain.bytes
+  }
+}
+
+spec fn is_as_parsed(token: Token) -> Bool {
+  match token {
+    :slot(name) => not name.has('{') and not name.has('}')
+    :piece(piece) => not piece.is_supplied and not piece.plain.has('{') and not piece.plain.has('}')
+  }
+}
+
 // A `?` or a `#` would look like the end of the path, and a `%` like an escape, but they'd be
 // encoded as data.
 const not_in_fixed_text = ascii_set("\{}?#%")
@@ -47,20 +79,36 @@ pub fn Template.parse(pattern: Str) -> Template fails Problem {
 }
 
 fn parse_segment(written: Str) -> List<Token> fails Problem {
+  spec parts = written.bytes.parts('{')
+
+  claim if succeeds { are_read_from(result, written) }
+
   check_segment(written)
+  proof parts_rejoin(written, parts, "\{")
+  proof splitting.parts_lack(written, '{', '{')
 
   var tokens = List<Token>()
   for index, part in written.split('{') {
+    invariant 0 <= index <= parts.size and _rest.remaining() == parts[index..]
+    invariant are_read_from(tokens, parts[..index].join("\{"))
+
+    spec before = pattern_of(tokens)
     var fixed = part
     if index > 0 {
       (name, after) = part.cut('}')
       fixed = after else fail :malformed_template
       if not is_slot_name(name) { fail :malformed_template }
       tokens.push(:slot(name))
+      prove part == name + "}" + fixed
+      prove pattern_of(tokens) == before + "\{" + name + "}"
     }
 
     if fixed.bytes.find_in(not_in_fixed_text) is not none { fail :malformed_template }
     tokens.push(:piece(Piece { plain: fixed, is_supplied: false }))
+    prove pattern_of(tokens) == if index > 0 { before + "\{" + part } else { part.bytes }
+    prove parts[..index + 1] == parts[..index] + [part]
+    prove parts[..index + 1].join("\{")
+      == if index > 0 { parts[..index].join("\{") + "\{" + part } else { part.bytes }
   }
 
   tokens
@@ -78,6 +126,11 @@ fn is_slot_name(name: Str) -> Bool {
 // Fails if no open slot has the name, or if the value is empty.
 pub fn Template.fill(take self, name: Str, value: any Shown) -> Template fails Problem {
   claim if succeeds { result.size() == (old self).size() }
+  claim if succeeds {
+    result.segments.size == (old @segments).size and every at, tokens in old @segments {
+      result.segments[at] == with_value(tokens, name, "{value}")
+    }
+  }
 
   open = Token.slot(name)
   if not @segments.any(tokens => tokens.has(open)) { fail :unknown_slot(name) }
@@ -85,8 +138,18 @@ pub fn Template.fill(take self, name: Str, value: any Shown) -> Template fails P
   plain = "{value}"
   if plain.is_empty() { fail :empty_slot(name) }
 
-  for edit tokens in @segments {
-    for edit token in tokens {
+  for index, edit tokens in @segments {
+    invariant @segments.size == (old @segments).size
+      and @segments[index..] == (old @segments)[index..]
+    invariant every at in 0..index {
+      @segments[at] == with_value((old @segments)[at], name, plain)
+    }
+
+    spec before = tokens
+    for done, edit token in tokens {
+      invariant tokens.size == before.size and tokens[done..] == before[done..]
+      invariant every at in 0..done { tokens[at] == with_value(before, name, plain)[at] }
+
       if token == open { token = :piece(Piece { plain, is_supplied: true }) }
     }
   }

@@ -67,6 +67,17 @@ test "a template that's more than a path with slots is refused" {
   expect Template.parse(each("../a", "a/./b")) fails :dot_segment
 }
 
+test "a slot's name has only letters, digits and three marks" {
+  for c in u8(0)..128 {
+    name = "a{Char(c)}"
+    if c is 'a'..='z' | 'A'..='Z' | '0'..='9' | '_' | '-' | '.' {
+      expect path_of(Template.parse("\{{name}}").fill(name, 7)) == "/v1/7"
+    } else {
+      expect Template.parse("\{{name}}") fails :malformed_template
+    }
+  }
+}
+
 test "a slot that's a whole segment is the same as a segment" (value: Text) {
   by_slot = some(api().append(Template.parse(`{a}`).fill("a", value))) catch _ { none }
   by_segment = some(api().segment(value)) catch _ { none }
