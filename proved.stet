@@ -10,8 +10,9 @@ import ./proofs/shortness
 import ./proofs/splitting
 import ./spec/reader {
   Components, decoded, follow, implied_port, is_dot_segment, marked, other_pairs, pairs_for,
-  pairs_in, port_of, port_reached, resolve, segments_of, split, stays_inside,
+  pairs_in, params_of, port_of, port_reached, resolve, segments_of, split, stays_inside,
 }
+import ./spec/spelling { is_writable, params_for }
 
 spec fn differs_only_in_path(before: [u8], after: [u8]) -> Bool {
   split(after) == Components { ..split(before), path: split(after).path }
@@ -214,6 +215,7 @@ pub proof fn add_keeps_every_pair_in_order(link: Link, name: Str, value: Value, 
     differs_only_in_query(link.text(), changed.text())
       and before.is_prefix_of(pairs_in(changed.text()))
       and stand_for(pairs_in(changed.text())[before.size..], name, value, style)
+      and params_of(pairs_in(changed.text())[before.size..]) == params_for(name, value, style)
   }
 }
 
@@ -222,7 +224,22 @@ pub proof fn set_leaves_other_names_alone(link: Link, name: Str, value: Value, s
     differs_only_in_query(link.text(), changed.text())
       and other_pairs(pairs_in(changed.text()), name) == other_pairs(pairs_in(link.text()), name)
       and stand_for(pairs_for(pairs_in(changed.text()), name), name, value, style)
+      and params_of(pairs_for(pairs_in(changed.text()), name)) == params_for(name, value, style)
   }
+}
+
+// Returns whether `set` and `add` accepted the value.
+pub fn only_what_would_be_lost_is_refused(
+  link: Link,
+  name: Str,
+  value: Value,
+  style: ListStyle,
+) -> (Bool, Bool) {
+  claim result.0 == (name != "" and is_writable(value, style)) and result.1 == result.0
+
+  after_set = some(link.set(name, value, style)) catch _ { none }
+  after_add = some(link.add(name, value, style)) catch _ { none }
+  (after_set is not none, after_add is not none)
 }
 
 pub proof fn without_removes_only_its_name(link: Link, name: Str) {

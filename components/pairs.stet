@@ -1,6 +1,10 @@
 // Writes a named value as the percent-encoded pairs of a query.
 import ../proofs/escapes
-import ../spec/reader { form_decoded, is_for, key_of, value_of }
+import ../spec/reader { form_decoded, is_for, key_of, params_of, value_of }
+import ../spec/spelling {
+  flat_params, indexed_params, inner_key, is_field_name, is_flat_item, is_writable, params_for,
+  text_of,
+}
 import ./encoding { kept_in_query }
 import ./problem { Problem }
 import ./query { are_pairs, is_pair }
@@ -38,7 +42,8 @@ spec fn repeat_key(pairs: [[u8]], key: [u8], items: [Value]) -> Bool {
 
 pub fn pairs_of(key: Str, value: Value, style: ListStyle) -> List<Text> fails Problem {
   claim if succeeds { stand_for(result, key, value, style) }
-  claim if key != "" and value is :absent | :flag | :text(_) { succeeds }
+  claim if succeeds { params_of(result) == params_for(key, value, style) }
+  claim succeeds == (key != "" and is_writable(value, style))
 
   if key.is_empty() { fail :empty_name }
 
@@ -56,9 +61,20 @@ pub fn pairs_of(key: Str, value: Value, style: ListStyle) -> List<Text> fails Pr
 
 fn field_pairs(key: Str, fields: [Field], style: ListStyle) -> List<Text> fails Problem {
   claim if succeeds { are_pairs_for(result, key) }
+  claim if succeeds {
+    params_of(result)
+      == fields.flat_map(field => params_for(inner_key(key, field.name), field.value, style))
+  }
+
+  claim succeeds == every field in fields {
+    is_field_name(field.name) and is_writable(field.value, style)
+  }
 
   var pairs = List<Text>()
-  for field in fields {
+  for done, field in fields {
+    invariant params_of(pairs)
+      == fields[..done].flat_map(each => params_for(inner_key(key, each.name), each.value, style))
+
     // Servers decode a key before they look for brackets, so these would name some other field.
     if field.name.is_empty() or field.name.has('[') or field.name.has(']') {
       fail :invalid_field_name(key)
@@ -73,6 +89,15 @@ fn field_pairs(key: Str, fields: [Field], style: ListStyle) -> List<Text> fails 
 fn list_pairs(key: Str, items: [Value], style: ListStyle) -> List<Text> fails Problem {
   claim if succeeds { are_pairs_for(result, key) }
   claim if succeeds and style == :repeat { repeat_key(result, key, items) }
+  claim if succeeds and style == :indexed {
+    params_of(result) == indexed_params(key, items, items.size)
+  }
+
+  claim if succeeds and style != :indexed {
+    params_of(result) == flat_params(key, items.map(item => text_of(item)), style)
+  }
+
+  claim succeeds == is_writable(:list(items), style)
 
   match style {
     :repeat => texts_of(key, items).map(text => pair(key, text))
@@ -87,9 +112,16 @@ fn list_pairs(key: Str, items: [Value], style: ListStyle) -> List<Text> fails Pr
 // An absent item leaves a gap in the indexes, so the others keep their positions.
 fn indexed_pairs(key: Str, items: [Value]) -> List<Text> fails Problem {
   claim if succeeds { are_pairs_for(result, key) }
+  claim if succeeds { params_of(result) == indexed_params(key, items, items.size) }
+  claim succeeds == every item in items { is_writable(item, :indexed) }
 
   var pairs = List<Text>()
-  for index, item in items { pairs.append(pairs_of("{key}[{index}]", item, :indexed)) }
+  for index, item in items {
+    invariant params_of(pairs) == indexed_params(key, items, index)
+
+    pairs.append(pairs_of("{key}[{index}]", item, :indexed))
+  }
+
   pairs
 }
 
@@ -98,6 +130,8 @@ fn texts_of(key: Str, items: [Value]) -> List<Text> fails Problem {
   claim if succeeds {
     result.size == items.size and every at, text in result { items[at] == :text(text) }
   }
+
+  claim succeeds == every item in items { item is :text(_) }
 
   var texts = List<Text>()
   for item in items {
@@ -109,15 +143,25 @@ fn texts_of(key: Str, items: [Value]) -> List<Text> fails Problem {
 }
 
 fn joined_pairs(key: Str, texts: [Text], separator: u8, written: Str) -> List<Text> fails Problem {
-  proved require is_pair(written)
+  proved require is_pair(written) and escapes.is_spelling(written, [separator])
   claim if succeeds { are_pairs_for(result, key) }
+  claim if succeeds and texts.size > 0 {
+    result.size == 1
+      and key_of(result[0]) == key
+      and value_of(result[0]) == some(texts.join([separator]))
+  }
+
+  claim if succeeds and texts.size == 0 { result.size == 0 }
+  claim fails == any text in texts { text.has(separator) }
 
   // Encoding the separator wouldn't keep the item whole, since most servers decode before they
   // split.
   if texts.any(text => text.has(separator)) { fail :item_has_separator(key) }
   if texts.is_empty() { return [] }
 
-  [encoded_pair(key, texts.map(text => encode(text)).join(written))]
+  encoded = texts.map(text => encode(text))
+  proof escapes.decodes_joined(encoded, written, texts, [separator])
+  [encoded_pair(key, encoded.join(written))]
 }
 
 fn pair(key: Str, text: Str) -> Text { encoded_pair(key, encode(text)) }
@@ -132,6 +176,7 @@ fn encoded_pair(key: Str, written: Str) -> Text {
 
 fn encode(plain: Str) -> Text {
   claim is_pair(result) and not result.has('=') and form_decoded(result) == plain
+  claim escapes.is_spelling(result, plain)
 
   proof escapes.decodes_back_in_a_form(plain, kept_in_query)
   plain.percent_encode(kept_in_query)

@@ -175,6 +175,13 @@ pub spec fn value_of(pair: [u8]) -> [u8]? {
   if pair.cut('=').1 is some(value) { some(form_decoded(value)) } else { none }
 }
 
+// A pair as a server has it, after decoding.
+pub spec data Param { key: List<u8>, value: List<u8>? }
+
+pub spec fn params_of(pairs: [[u8]]) -> [Param] {
+  pairs.map(pair => Param { key: key_of(pair), value: value_of(pair) })
+}
+
 // Whether the pair is for the name, or for an item or a field of it.
 pub spec fn is_for(pair: [u8], name: [u8]) -> Bool {
   key_of(pair) == name or key_of(pair).starts_with(name + "[")

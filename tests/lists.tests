@@ -6,6 +6,7 @@ fn at(rest: Str) -> Link { Link.parse("https://h/{rest}") }
 test "each style writes a list in its own way" {
   tags = ["b", "", "a&"]
   expect at("").set("t", tags) == at("?t=b&t=&t=a%26")
+  expect at("").add("t", tags) == at("?t=b&t=&t=a%26")
   expect at("").set("t", tags, :brackets) == at("?t%5B%5D=b&t%5B%5D=&t%5B%5D=a%26")
   expect at("").set("t", tags, :indexed) == at("?t%5B0%5D=b&t%5B1%5D=&t%5B2%5D=a%26")
   expect at("").set("t", tags, :comma) == at("?t=b,,a%26")

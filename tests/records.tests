@@ -13,6 +13,30 @@ test "records nest, and their lists take the style of the call" {
   expect at("").set("f", Record().field("a&b", "c=d")) == at("?f%5Ba%26b%5D=c%3Dd")
 }
 
+test "a list keeps the call's style at any depth" {
+  row = Record().field("tags", ["a", "b"])
+  expect query_of(at("").set("r", [row], :indexed)) == "r[0][tags][0]=a&r[0][tags][1]=b"
+
+  (style, query) = each(
+    (ListStyle.repeat, "f[in][tags]=a&f[in][tags]=b"),
+    (ListStyle.brackets, "f[in][tags][]=a&f[in][tags][]=b"),
+    (ListStyle.indexed, "f[in][tags][0]=a&f[in][tags][1]=b"),
+    (ListStyle.comma, "f[in][tags]=a,b"),
+    (ListStyle.space, "f[in][tags]=a b"),
+    (ListStyle.pipe, "f[in][tags]=a|b"),
+  )
+
+  expect query_of(at("").set("f", Record().field("in", row), style)) == query
+  expect query_of(at("").add("f", Record().field("in", row), style)) == query
+}
+
+test "a refusal names the key of the part that's at fault" {
+  nested = Record().field("tags", ["a,b"]).field("rows", [Record().field("]", 1)])
+  expect at("").set("f", nested, :comma) fails :item_has_separator("f[tags]")
+  expect at("").set("f", nested, :repeat) fails :needs_indexed_style("f[rows]")
+  expect at("").set("f", nested, :indexed) fails :invalid_field_name("f[rows][0]")
+}
+
 test "empty and absent fields stay apart, and so do empty and absent records" {
   fields = Record().field("a", "").field("b", Value.absent).field("c", Record())
   expect query_of(at("").set("f", fields)) == "f[a]=&f[c]"

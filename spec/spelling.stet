@@ -1,0 +1,79 @@
+// What a server should find in a query for each value, written from the table in README.md. The
+// claims use these definitions, and the code doesn't.
+import ../components/pairs { ListStyle }
+import ../components/value { Value }
+import ./reader { Param }
+
+// The decoded pairs for a value, in order.
+pub spec fn params_for(key: [u8], value: Value, style: ListStyle) -> [Param] {
+  match value {
+    :absent => []
+    :flag => [Param { key, value: none }]
+    :text(text) => [Param { key, value: some(text.bytes) }]
+    :list(items) if style == :indexed => or_bare(key, indexed_params(key, items, items.size))
+    :list(items) => or_bare(key, flat_params(key, items.map(item => text_of(item)), style))
+    :record(record) => or_bare(
+      key,
+      record.fields.flat_map(field => params_for(inner_key(key, field.name), field.value, style)),
+    )
+  }
+}
+
+pub spec fn or_bare(key: [u8], params: [Param]) -> [Param] {
+  if params.size == 0 { [Param { key, value: none }] } else { params }
+}
+
+pub spec fn inner_key(key: [u8], name: [u8]) -> [u8] { key + "[" + name + "]" }
+
+// The pairs for the first `count` items of an indexed list.
+pub spec fn indexed_params(key: [u8], items: [Value], count: Int) -> [Param] {
+  if not 0 < count <= items.size { return [] }
+
+  indexed_params(key, items, count - 1)
+    + params_for(inner_key(key, signed_decimal(count - 1)), items[count - 1], :indexed)
+}
+
+// The pairs for a list of texts, in any other style.
+pub spec fn flat_params(key: [u8], texts: [[u8]], style: ListStyle) -> [Param] {
+  if separator_of(style) is some(separator) {
+    if texts.size == 0 { [] } else { [Param { key, value: some(texts.join([separator])) }] }
+  } else {
+    texts.map(text => Param {
+      key: if style == :brackets { key + "[]" } else { key },
+      value: some(text),
+    })
+  }
+}
+
+pub spec fn separator_of(style: ListStyle) -> u8? {
+  match style {
+    :comma => ','
+    :space => ' '
+    :pipe => '|'
+    :repeat | :brackets | :indexed => none
+  }
+}
+
+pub spec fn text_of(item: Value) -> [u8] {
+  if item is :text(text) { text.bytes } else { [] }
+}
+
+// Whether the style can write the value so that a server finds each of its parts.
+pub spec fn is_writable(value: Value, style: ListStyle) -> Bool {
+  match value {
+    :absent | :flag | :text(_) => true
+    :list(items) if style == :indexed => every item in items { is_writable(item, style) }
+    :list(items) => every item in items { is_flat_item(item, style) }
+    :record(record) => every field in record.fields {
+      is_field_name(field.name) and is_writable(field.value, style)
+    }
+  }
+}
+
+pub spec fn is_flat_item(item: Value, style: ListStyle) -> Bool {
+  item is :text(text) and not (separator_of(style) is some(separator) and text.has(separator))
+}
+
+pub spec fn is_field_name(name: [u8]) -> Bool {
+  name != "" and not name.has('[') and not name.has(']')
+}
