@@ -6,13 +6,15 @@ import ./components/path { is_data, without_slash }
 import ./components/template { are_read_from, is_ready, is_written_as, tokens_of, with_value }
 import ./linkparts { Link, ListStyle, QueryValue, Record, Template, Value }
 import ./proofs/escapes
+import ./proofs/nesting
 import ./proofs/shortness
 import ./proofs/splitting
 import ./spec/reader {
   Components, decoded, follow, implied_port, is_dot_segment, marked, other_pairs, pairs_for,
-  pairs_in, params_of, port_of, port_reached, resolve, segments_of, split, stays_inside,
+  pairs_in, params_of, params_under, port_of, port_reached, resolve, segments_of, split,
+  stays_inside,
 }
-import ./spec/spelling { is_writable, params_for }
+import ./spec/spelling { inner_key, is_writable, params_for, separator_of, text_of }
 
 spec fn differs_only_in_path(before: [u8], after: [u8]) -> Bool {
   split(after) == Components { ..split(before), path: split(after).path }
@@ -240,6 +242,58 @@ pub fn only_what_would_be_lost_is_refused(
   after_set = some(link.set(name, value, style)) catch _ { none }
   after_add = some(link.add(name, value, style)) catch _ { none }
   (after_set is not none, after_add is not none)
+}
+
+// The laws above say that a server finds `params_for` a value. These say that nothing is lost in
+// that spelling.
+pub proof fn only_an_absent_value_has_no_pair(name: Str, value: Value, style: ListStyle) {
+  claim (params_for(name, value, style).size == 0) == (value is :absent)
+}
+
+pub proof fn a_list_reads_back_in_order(name: Str, items: List<Value>, style: ListStyle) {
+  require style != :indexed, items.size > 0, is_writable(:list(items), style)
+
+  spec params = params_for(name, :list(items), style)
+  spec texts = items.map(item => text_of(item))
+
+  claim if separator_of(style) is some(separator) {
+    params.size == 1 and params[0].value is some(joined) and joined.parts(separator) == texts
+  } else {
+    params.size == items.size and every at, param in params { param.value == some(texts[at]) }
+  }
+
+  if separator_of(style) is some(separator) { splitting.joined_parts(texts, separator) }
+}
+
+pub proof fn an_item_is_found_at_its_index(name: Str, items: List<Value>, at: Int) {
+  require 0 <= at < items.size
+
+  spec key = inner_key(name, signed_decimal(at))
+
+  claim params_under(params_for(name, :list(items), :indexed), key)
+    == params_for(key, items[at], :indexed)
+
+  nesting.item_is_found(name, items, items.size, at)
+}
+
+pub proof fn a_field_is_found_by_its_name(
+  name: Str,
+  record: Record,
+  style: ListStyle,
+  field_name: Str,
+) {
+  require is_writable(:record(record), style), not field_name.has(']')
+
+  spec key = inner_key(name, field_name)
+  spec named = record.fields.filter(field => field.name == field_name)
+  spec found = params_under(params_for(name, :record(record), style), key)
+
+  claim found == named.flat_map(field => params_for(key, field.value, style))
+
+  // An empty field never looks like one that's absent or was never added.
+  claim (found.size == 0) == every field in named { field.value is :absent }
+
+  nesting.field_is_found(name, record.fields, style, field_name)
 }
 
 pub proof fn without_removes_only_its_name(link: Link, name: Str) {

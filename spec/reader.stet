@@ -194,3 +194,10 @@ pub spec fn pairs_for(pairs: [[u8]], name: [u8]) -> [[u8]] {
 pub spec fn other_pairs(pairs: [[u8]], name: [u8]) -> [[u8]] {
   pairs.filter(pair => not is_for(pair, name))
 }
+
+// Whether the decoded key is the name, or that of an item or a field of it.
+pub spec fn is_under(key: [u8], name: [u8]) -> Bool { key == name or key.starts_with(name + "[") }
+
+pub spec fn params_under(params: [Param], name: [u8]) -> [Param] {
+  params.filter(param => is_under(param.key, name))
+}

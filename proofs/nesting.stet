@@ -1,0 +1,104 @@
+// Lemmas about the keys and texts in a nested value's pairs.
+import ../components/pairs { ListStyle }
+import ../components/value { Field, Value }
+import ../spec/reader { Param, is_under, params_under }
+import ../spec/spelling { indexed_params, inner_key, is_field_name, is_writable, params_for }
+
+pub proof fn stay_under_their_key(key: [u8], value: Value, style: ListStyle) {
+  claim every param in params_for(key, value, style) { is_under(param.key, key) }
+
+  if value is :list(items) {
+    prove every at, item in items {
+      every param in params_for(inner_key(key, signed_decimal(at)), item, :indexed) {
+        is_under(param.key, key)
+      }
+    } by {
+      stay_under_their_key(inner_key(key, signed_decimal(at)), item, :indexed)
+    }
+
+    items_stay_under(key, items, items.size)
+  }
+
+  if value is :record(record) {
+    prove every field in record.fields {
+      every param in params_for(inner_key(key, field.name), field.value, style) {
+        is_under(param.key, key)
+      }
+    } by {
+      stay_under_their_key(inner_key(key, field.name), field.value, style)
+    }
+  }
+}
+
+proof fn items_stay_under(key: [u8], items: [Value], count: Int) {
+  require every at, item in items {
+    every param in params_for(inner_key(key, signed_decimal(at)), item, :indexed) {
+      is_under(param.key, key)
+    }
+  }
+
+  claim every param in indexed_params(key, items, count) { is_under(param.key, key) }
+}
+
+// No key is under two names, since a name ends at its first closing bracket.
+proof fn names_are_apart(key: [u8], first: [u8], second: [u8], found: [u8]) {
+  require not first.has(']'), not second.has(']')
+  require is_under(found, inner_key(key, first)), is_under(found, inner_key(key, second))
+  claim first == second
+
+  rest = found[key.size + 1..]
+  prove rest == first + "]" + rest[first.size + 1..]
+  prove rest == second + "]" + rest[second.size + 1..]
+  cut_join(first, ']', rest[first.size + 1..])
+  cut_join(second, ']', rest[second.size + 1..])
+}
+
+// A part's pairs are all found under its own name, and none of them under another.
+proof fn part_is_found(key: [u8], name: [u8], value: Value, style: ListStyle, sought: [u8]) {
+  require not name.has(']'), not sought.has(']')
+
+  spec params = params_for(inner_key(key, name), value, style)
+
+  claim params_under(params, inner_key(key, sought)) == if name == sought { params } else { [] }
+
+  stay_under_their_key(inner_key(key, name), value, style)
+  prove every param in params {
+    if is_under(param.key, inner_key(key, sought)) { name == sought }
+  } by {
+    names_are_apart(key, name, sought, param.key)
+  }
+}
+
+pub proof fn field_is_found(key: [u8], fields: [Field], style: ListStyle, name: [u8]) {
+  require not name.has(']'), every field in fields { not field.name.has(']') }
+  decreases fields.size
+  claim params_under(
+    fields.flat_map(field => params_for(inner_key(key, field.name), field.value, style)),
+    inner_key(key, name),
+  )
+    == fields
+      .filter(field => field.name == name)
+      .flat_map(field => params_for(inner_key(key, name), field.value, style))
+
+  if fields.last() is some(last) {
+    field_is_found(key, fields[..fields.size - 1], style, name)
+    part_is_found(key, last.name, last.value, style, name)
+    prove fields == fields[..fields.size - 1] + [last]
+  }
+}
+
+pub proof fn item_is_found(key: [u8], items: [Value], count: Int, at: Int) {
+  require 0 <= count <= items.size, 0 <= at < items.size
+  decreases count
+
+  spec own_key = inner_key(key, signed_decimal(at))
+
+  claim params_under(indexed_params(key, items, count), own_key)
+    == if at < count { params_for(own_key, items[at], :indexed) } else { [] }
+
+  if count > 0 {
+    item_is_found(key, items, count - 1, at)
+    distinct_ints_print_differently(count - 1, at)
+    part_is_found(key, signed_decimal(count - 1), items[count - 1], :indexed, signed_decimal(at))
+  }
+}
