@@ -3,6 +3,7 @@ import url
 import ./components/encoding { kept_in_fragment }
 import ./components/pairs { stand_for }
 import ./components/path { is_data, without_slash }
+import ./components/query { is_in_place }
 import ./components/template { are_read_from, is_ready, is_written_as, tokens_of, with_value }
 import ./linkparts { Link, ListStyle, QueryValue, Record, Template, Value }
 import ./proofs/escapes
@@ -227,6 +228,12 @@ pub proof fn set_leaves_other_names_alone(link: Link, name: Str, value: Value, s
       and other_pairs(pairs_in(changed.text()), name) == other_pairs(pairs_in(link.text()), name)
       and stand_for(pairs_for(pairs_in(changed.text()), name), name, value, style)
       and params_of(pairs_for(pairs_in(changed.text()), name)) == params_for(name, value, style)
+  }
+}
+
+pub proof fn set_keeps_the_names_place(link: Link, name: Str, value: Value, style: ListStyle) {
+  claim if link.set(name, value, style) returns changed {
+    is_in_place(pairs_in(link.text()), pairs_in(changed.text()), name)
   }
 }
 

@@ -1,7 +1,7 @@
 // The query of a link.
 import ../proofs/sifting
 import ../proofs/splitting
-import ../spec/reader { is_for, other_pairs, pairs_for, without_blanks }
+import ../spec/reader { is_for, other_pairs, pairs_for, place_of, without_blanks }
 
 // Each pair is percent-encoded, and is `key=value` or a bare `key`. Those of a parsed address keep
 // their spelling, since a signature may cover it. So a `?` with nothing after it is [""].
@@ -12,6 +12,12 @@ pub spec fn is_pair(written: [u8]) -> Bool { not written.has('&') and not writte
 
 pub spec fn are_pairs(pairs: [[u8]]) -> Bool {
   every pair in pairs { is_pair(pair) }
+}
+
+// Whether the name's pairs are together in `after`, where its first was in `before`, or else last.
+pub spec fn is_in_place(before: [[u8]], after: [[u8]], name: [u8]) -> Bool {
+  first = place_of(before, name)
+  after == before[..first] + pairs_for(after, name) + other_pairs(before[first..], name)
 }
 
 // What a reader should find after the `?`.
@@ -45,6 +51,9 @@ pub fn Query.replace(edit self, name: Str, take added: List<Text>) {
   proved require every pair in added { pair.size > 0 and is_for(pair, name) }
   claim other_pairs(without_blanks(@pairs), name) == other_pairs(without_blanks(old @pairs), name)
   claim pairs_for(without_blanks(@pairs), name) == old added
+  claim if name != "" {
+    is_in_place(without_blanks(old @pairs), without_blanks(@pairs), name)
+  }
 
   prove without_blanks(added) == added
   first = @pairs.find_where(pair => belongs_to(pair, name)) else {
@@ -53,6 +62,8 @@ pub fn Query.replace(edit self, name: Str, take added: List<Text>) {
     return @add(added)
   }
 
+  proof if name != "" { sifting.blanks_move_no_place(@pairs, first, name) }
+  proof sifting.sifts_in_any_order(@pairs[first..], name)
   later = without_name(@pairs.split_off(first), name)
   prove later == other_pairs((old @pairs)[first..], name)
   prove other_pairs(old @pairs, name) == @pairs + later

@@ -1,5 +1,5 @@
 // Lemmas about sifting a query's pairs by name.
-import ../spec/reader { is_for, other_pairs, pairs_for, without_blanks }
+import ../spec/reader { is_for, other_pairs, pairs_for, place_of, without_blanks }
 
 // `added` goes between two runs of pairs that are for other names.
 pub proof fn sifts_apart(before: [[u8]], added: [[u8]], after: [[u8]], name: [u8]) {
@@ -16,4 +16,21 @@ pub proof fn sifts_apart(before: [[u8]], added: [[u8]], after: [[u8]], name: [u8
 
 pub proof fn sifts_in_any_order(pairs: [[u8]], name: [u8]) {
   claim without_blanks(other_pairs(pairs, name)) == other_pairs(without_blanks(pairs), name)
+}
+
+pub proof fn blanks_move_no_place(pairs: [[u8]], first: Int, name: [u8]) {
+  require name != "", first == place_of(pairs, name), first < pairs.size
+
+  spec kept = without_blanks(pairs)
+
+  claim kept[..place_of(kept, name)] == without_blanks(pairs[..first])
+  claim kept[place_of(kept, name)..] == without_blanks(pairs[first..])
+
+  spec before = without_blanks(pairs[..first])
+  prove pairs == pairs[..first] + [pairs[first]] + pairs[first + 1..]
+  prove pairs[first].size > 0
+  prove kept == before + [pairs[first]] + without_blanks(pairs[first + 1..])
+  prove every pair in before { not is_for(pair, name) }
+  prove kept[before.size] == pairs[first]
+  prove place_of(kept, name) == before.size
 }

@@ -191,6 +191,11 @@ pub spec fn pairs_for(pairs: [[u8]], name: [u8]) -> [[u8]] {
   pairs.filter(pair => is_for(pair, name))
 }
 
+// Where the name's first pair is, or the end if it has none.
+pub spec fn place_of(pairs: [[u8]], name: [u8]) -> Int {
+  pairs.find_where(pair => is_for(pair, name)) else pairs.size
+}
+
 pub spec fn other_pairs(pairs: [[u8]], name: [u8]) -> [[u8]] {
   pairs.filter(pair => not is_for(pair, name))
 }
