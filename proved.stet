@@ -36,6 +36,12 @@ spec fn added_segments(before: [u8], after: [u8]) -> [[u8]] {
 // The address as the standard library reads it, once what a URL can't hold has been encoded.
 spec fn repaired(address: Str) -> [u8] { url.repair_spec(address.trim(), false, false) }
 
+pub proof fn links_are_equal_if_their_texts_are(a: Link, b: Link) {
+  claim (a == b) == (a.text() == b.text())
+
+  if a.text() == b.text() { a.is_told_by_components(b) }
+}
+
 pub proof fn no_link_has_a_default_port(link: Link) {
   spec parts = split(link.text())
 
@@ -162,6 +168,13 @@ pub fn no_slot_climbs(link: Link, template: Template) -> Bool {
 
   _ = link.append(template) catch _ { return false }
   true
+}
+
+pub proof fn appending_nothing_changes_nothing(link: Link, names: [Str], template: Template) {
+  claim if names.size == 0 and link.segments(names) returns same { same.text() == link.text() }
+  claim if template.size() == 0 and link.append(template) returns same {
+    same.text() == link.text()
+  }
 }
 
 pub proof fn a_trailing_slash_changes_nothing_else(link: Link) {
