@@ -1,0 +1,36 @@
+import linkparts { Link, Record, Template }
+
+fn api() -> Link { Link.parse("https://h/") }
+
+fn refusal<T, E: Shown>(call: fn() -> T fails E) -> Text {
+  _ = call() catch problem { return "{problem}" }
+  panic("it wasn't refused")
+}
+
+// Programs log these, and an address or a value may be a secret.
+test "a problem says what's wrong, and repeats no address or value" {
+  route = Template.parse(`{user}`)
+  expect refusal(() => Link.parse("https://ann:secret@a b/")) == "the address isn't a valid URL"
+  expect refusal(() => Link.parse("/secret"))
+    == "the address must begin with a scheme and a host, as https://example.com does"
+
+  expect refusal(() => api().segment("")) == "a path segment can't be empty"
+  expect refusal(() => api().segment("../secret"))
+    == "a path segment can't be . or have .. as a whole part"
+
+  expect refusal(() => Template.parse("a?secret"))
+    == "a template has a ?, a #, a % or braces that aren't around a name"
+
+  expect refusal(() => route.fill("id", "secret")) == "the template has no open slot called id"
+  expect refusal(() => route.fill("user", "")) == "the slot user can't be empty"
+  expect refusal(() => api().append(route)) == "the slot user hasn't been filled"
+  expect refusal(() => api().set("", "secret")) == "a query value needs a name"
+  expect refusal(() => api().set("f", Record().field("[secret", "secret")))
+    == "a field of f has a name that's empty or has a bracket"
+
+  expect refusal(() => api().set("t", [["secret"]]))
+    == "the list t has a nested or missing item, which only the indexed style can write"
+
+  expect refusal(() => api().set("t", ["secret,"], :comma))
+    == "an item of the list t contains its style's separator"
+}
