@@ -17,21 +17,7 @@ import ./spec/reader {
 }
 import ./spec/spelling { inner_key, is_writable, params_for, separator_of, text_of }
 
-spec fn differs_only_in_path(before: [u8], after: [u8]) -> Bool {
-  split(after) == Components { ..split(before), path: split(after).path }
-}
-
-// `after` has the segments of `before`, and then so many more.
-spec fn adds_segments(before: [u8], after: [u8], count: Int) -> Bool {
-  kept = without_slash(segments_of(before))
-  differs_only_in_path(before, after)
-    and kept.is_prefix_of(segments_of(after))
-    and segments_of(after).size == kept.size + count
-}
-
-spec fn added_segments(before: [u8], after: [u8]) -> [[u8]] {
-  segments_of(after)[min(without_slash(segments_of(before)).size, segments_of(after).size)..]
-}
+// ## Bases
 
 // The address as the standard library reads it, once what a URL can't hold has been encoded.
 spec fn repaired(address: Str) -> [u8] { url.repair_spec(address.trim(), false, false) }
@@ -78,6 +64,24 @@ pub proof fn a_base_keeps_its_query_and_fragment(address: Str) {
     split(link.text()).query == repaired(address).url_query()
       and split(link.text()).fragment == repaired(address).url_fragment()
   }
+}
+
+// ## Paths
+
+spec fn differs_only_in_path(before: [u8], after: [u8]) -> Bool {
+  split(after) == Components { ..split(before), path: split(after).path }
+}
+
+// `after` has the segments of `before`, and then so many more.
+spec fn adds_segments(before: [u8], after: [u8], count: Int) -> Bool {
+  kept = without_slash(segments_of(before))
+  differs_only_in_path(before, after)
+    and kept.is_prefix_of(segments_of(after))
+    and segments_of(after).size == kept.size + count
+}
+
+spec fn added_segments(before: [u8], after: [u8]) -> [[u8]] {
+  segments_of(after)[min(without_slash(segments_of(before)).size, segments_of(after).size)..]
 }
 
 pub proof fn no_link_has_a_dot_segment(link: Link) {
@@ -184,9 +188,7 @@ pub proof fn a_trailing_slash_changes_nothing_else(link: Link) {
   claim segments_of(after) == without_slash(segments_of(link.text())) + [""]
 }
 
-pub proof fn a_relative_link_resolves_to_its_target(target: Link, page: Link) {
-  claim resolve(page.text(), target.relative_to(page)) == target.text()
-}
+// ## Values
 
 // What `set`, `add` and `Record.field` make of a caller's value.
 fn converted(value: any QueryValue) -> Value { value.query_value() }
@@ -219,6 +221,8 @@ pub proof fn a_field_goes_after_the_others(record: Record, name: Str, value: Val
   claim record.fields.is_prefix_of(fields) and fields.size == record.fields.size + 1
   claim fields.last() is some(last) and last.name == name and last.value == value
 }
+
+// ## Queries
 
 spec fn differs_only_in_query(before: [u8], after: [u8]) -> Bool {
   split(after) == Components { ..split(before), query: split(after).query }
@@ -264,8 +268,19 @@ pub fn only_what_would_be_lost_is_refused(
   (after_set is not none, after_add is not none)
 }
 
-// The laws above say that a server finds `params_for` a value. These say that nothing is lost in
-// that spelling.
+pub proof fn without_removes_only_its_name(link: Link, name: Str) {
+  claim differs_only_in_query(link.text(), link.without(name).text())
+  claim pairs_in(link.without(name).text()) == other_pairs(pairs_in(link.text()), name)
+}
+
+pub proof fn without_query_removes_only_the_query(link: Link) {
+  claim split(link.without_query().text()) == Components { ..split(link.text()), query: none }
+}
+
+// ## Lists and records
+// The laws above say that a server finds what `params_for` gives. These say that it can tell the
+// value's parts from that.
+
 pub proof fn only_an_absent_value_has_no_pair(name: Str, value: Value, style: ListStyle) {
   claim (params_for(name, value, style).size == 0) == (value is :absent)
 }
@@ -316,14 +331,7 @@ pub proof fn a_field_is_found_by_its_name(
   nesting.field_is_found(name, record.fields, style, field_name)
 }
 
-pub proof fn without_removes_only_its_name(link: Link, name: Str) {
-  claim differs_only_in_query(link.text(), link.without(name).text())
-  claim pairs_in(link.without(name).text()) == other_pairs(pairs_in(link.text()), name)
-}
-
-pub proof fn without_query_removes_only_the_query(link: Link) {
-  claim split(link.without_query().text()) == Components { ..split(link.text()), query: none }
-}
+// ## Fragments
 
 pub proof fn a_fragment_reads_back(link: Link, value: Str) {
   spec after = split(link.fragment(value).text())
@@ -336,6 +344,12 @@ pub proof fn a_fragment_reads_back(link: Link, value: Str) {
 
 pub proof fn without_fragment_removes_only_the_fragment(link: Link) {
   claim split(link.without_fragment().text()) == Components { ..split(link.text()), fragment: none }
+}
+
+// ## Relative links
+
+pub proof fn a_relative_link_resolves_to_its_target(target: Link, page: Link) {
+  claim resolve(page.text(), target.relative_to(page)) == target.text()
 }
 
 pub proof fn no_shorter_link_resolves_to_it(target: Link, page: Link, reference: [u8]) {
