@@ -170,13 +170,3 @@ internal spec fn Link.components(self) -> Components {
     fragment: if @anchor is some(anchor) { some(anchor.bytes) } else { none },
   }
 }
-
-internal proof fn Link.is_told_by_components(self, other: Link) {
-  require @components() == other.components()
-  claim self == other
-
-  splitting.joins_as_rooted_path(@path.segments)
-  splitting.joins_as_rooted_path(other.path.segments)
-  if @query.pairs.size > 0 { splitting.joined_parts(@query.pairs, '&') }
-  if other.query.pairs.size > 0 { splitting.joined_parts(other.query.pairs, '&') }
-}

@@ -24,8 +24,6 @@ spec fn repaired(address: Str) -> [u8] { url.repair_spec(address.trim(), false, 
 
 pub proof fn links_are_equal_if_their_texts_are(a: Link, b: Link) {
   claim (a == b) == (a.text() == b.text())
-
-  if a.text() == b.text() { a.is_told_by_components(b) }
 }
 
 pub proof fn no_link_has_a_default_port(link: Link) {
@@ -296,8 +294,6 @@ pub proof fn a_list_reads_back_in_order(name: Str, items: List<Value>, style: Li
   } else {
     params.size == items.size and every at, param in params { param.value == some(texts[at]) }
   }
-
-  if separator_of(style) is some(separator) { splitting.joined_parts(texts, separator) }
 }
 
 pub proof fn an_item_is_found_at_its_index(name: Str, items: List<Value>, at: Int) {

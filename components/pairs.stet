@@ -2,8 +2,7 @@
 import ../proofs/escapes
 import ../spec/reader { form_decoded, is_for, key_of, params_of, value_of }
 import ../spec/spelling {
-  flat_params, indexed_params, inner_key, is_field_name, is_flat_item, is_writable, params_for,
-  text_of,
+  flat_params, indexed_params, inner_key, is_field_name, is_writable, params_for, text_of,
 }
 import ./encoding { kept_in_query }
 import ./problem { Problem }
@@ -71,10 +70,7 @@ fn field_pairs(key: Str, fields: [Field], style: ListStyle) -> List<Text> fails 
   }
 
   var pairs = List<Text>()
-  for done, field in fields {
-    invariant params_of(pairs)
-      == fields[..done].flat_map(each => params_for(inner_key(key, each.name), each.value, style))
-
+  for field in fields {
     // Servers decode a key before they look for brackets, so these would name some other field.
     if field.name.is_empty() or field.name.has('[') or field.name.has(']') {
       fail :invalid_field_name(key)
@@ -116,12 +112,7 @@ fn indexed_pairs(key: Str, items: [Value]) -> List<Text> fails Problem {
   claim succeeds == every item in items { is_writable(item, :indexed) }
 
   var pairs = List<Text>()
-  for index, item in items {
-    invariant params_of(pairs) == indexed_params(key, items, index)
-
-    pairs.append(pairs_of("{key}[{index}]", item, :indexed))
-  }
-
+  for index, item in items { pairs.append(pairs_of("{key}[{index}]", item, :indexed)) }
   pairs
 }
 

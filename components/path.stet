@@ -76,15 +76,6 @@ pub fn LinkPath.add_segments(edit self, plains: [Text]) fails Problem {
   for index, plain in plains {
     invariant kept.is_prefix_of(without_slash(@segments))
       and without_slash(@segments).size == kept.size + index
-    invariant if index > 0 {
-      without_slash(@segments) == @segments
-    } else {
-      @segments == old @segments
-    }
-
-    invariant every at in 0..index {
-      stays_inside(plains[at]) and is_data(@segments[kept.size + at], plains[at])
-    }
 
     @add_segment(plain)
   }

@@ -1,5 +1,4 @@
 // Paths with named slots, such as `users/{user}/files/{name}.json`.
-import ../proofs/splitting
 import ../spec/reader { decoded, stays_inside }
 import ./path { LinkPath, Piece, check_segment, plain_of, spelling_of, without_slash }
 import ./problem { Problem }
@@ -85,7 +84,6 @@ fn parse_segment(written: Str) -> List<Token> fails Problem {
 
   check_segment(written)
   proof parts_rejoin(written, parts, "\{")
-  proof splitting.parts_lack(written, '{', '{')
 
   var tokens = List<Token>()
   for index, part in written.split('{') {
@@ -106,7 +104,6 @@ fn parse_segment(written: Str) -> List<Token> fails Problem {
     if fixed.bytes.find_in(not_in_fixed_text) is not none { fail :malformed_template }
     tokens.push(:piece(Piece { plain: fixed, is_supplied: false }))
     prove pattern_of(tokens) == if index > 0 { before + "\{" + part } else { part.bytes }
-    prove parts[..index + 1] == parts[..index] + [part]
     prove parts[..index + 1].join("\{")
       == if index > 0 { parts[..index].join("\{") + "\{" + part } else { part.bytes }
   }
@@ -141,9 +138,6 @@ pub fn Template.fill(take self, name: Str, value: any Shown) -> Template fails P
   for index, edit tokens in @segments {
     invariant @segments.size == (old @segments).size
       and @segments[index..] == (old @segments)[index..]
-    invariant every at in 0..index {
-      @segments[at] == with_value((old @segments)[at], name, plain)
-    }
 
     spec before = tokens
     for done, edit token in tokens {

@@ -41,12 +41,6 @@ pub proof fn a_parent_step_climbs(plain: [u8], at: Int) {
   claim climbs(plain)
 
   if plain.find_where(c => c is '/' | '\\' | ';') is some(end) {
-    if end < at {
-      a_parent_step_climbs(plain[end + 1..], at - end - 1)
-    } else {
-      prove plain[..end] == ".."
-    }
-  } else {
-    prove plain == ".."
+    if end < at { a_parent_step_climbs(plain[end + 1..], at - end - 1) }
   }
 }

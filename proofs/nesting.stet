@@ -1,10 +1,10 @@
-// Lemmas about the keys and texts in a nested value's pairs.
+// Lemmas about the keys of a nested value's pairs.
 import ../components/pairs { ListStyle }
 import ../components/value { Field, Value }
-import ../spec/reader { Param, is_under, params_under }
-import ../spec/spelling { indexed_params, inner_key, is_field_name, is_writable, params_for }
+import ../spec/reader { is_under, params_under }
+import ../spec/spelling { indexed_params, inner_key, params_for }
 
-pub proof fn stay_under_their_key(key: [u8], value: Value, style: ListStyle) {
+proof fn stay_under_their_key(key: [u8], value: Value, style: ListStyle) {
   claim every param in params_for(key, value, style) { is_under(param.key, key) }
 
   if value is :list(items) {
@@ -15,8 +15,6 @@ pub proof fn stay_under_their_key(key: [u8], value: Value, style: ListStyle) {
     } by {
       stay_under_their_key(inner_key(key, signed_decimal(at)), item, :indexed)
     }
-
-    items_stay_under(key, items, items.size)
   }
 
   if value is :record(record) {
@@ -30,29 +28,6 @@ pub proof fn stay_under_their_key(key: [u8], value: Value, style: ListStyle) {
   }
 }
 
-proof fn items_stay_under(key: [u8], items: [Value], count: Int) {
-  require every at, item in items {
-    every param in params_for(inner_key(key, signed_decimal(at)), item, :indexed) {
-      is_under(param.key, key)
-    }
-  }
-
-  claim every param in indexed_params(key, items, count) { is_under(param.key, key) }
-}
-
-// No key is under two names, since a name ends at its first closing bracket.
-proof fn names_are_apart(key: [u8], first: [u8], second: [u8], found: [u8]) {
-  require not first.has(']'), not second.has(']')
-  require is_under(found, inner_key(key, first)), is_under(found, inner_key(key, second))
-  claim first == second
-
-  rest = found[key.size + 1..]
-  prove rest == first + "]" + rest[first.size + 1..]
-  prove rest == second + "]" + rest[second.size + 1..]
-  cut_join(first, ']', rest[first.size + 1..])
-  cut_join(second, ']', rest[second.size + 1..])
-}
-
 // A part's pairs are all found under its own name, and none of them under another.
 proof fn part_is_found(key: [u8], name: [u8], value: Value, style: ListStyle, sought: [u8]) {
   require not name.has(']'), not sought.has(']')
@@ -62,10 +37,10 @@ proof fn part_is_found(key: [u8], name: [u8], value: Value, style: ListStyle, so
   claim params_under(params, inner_key(key, sought)) == if name == sought { params } else { [] }
 
   stay_under_their_key(inner_key(key, name), value, style)
+
+  // No key is under two names, since a name ends at its first closing bracket.
   prove every param in params {
     if is_under(param.key, inner_key(key, sought)) { name == sought }
-  } by {
-    names_are_apart(key, name, sought, param.key)
   }
 }
 
@@ -83,7 +58,6 @@ pub proof fn field_is_found(key: [u8], fields: [Field], style: ListStyle, name: 
   if fields.last() is some(last) {
     field_is_found(key, fields[..fields.size - 1], style, name)
     part_is_found(key, last.name, last.value, style, name)
-    prove fields == fields[..fields.size - 1] + [last]
   }
 }
 
@@ -98,7 +72,6 @@ pub proof fn item_is_found(key: [u8], items: [Value], count: Int, at: Int) {
 
   if count > 0 {
     item_is_found(key, items, count - 1, at)
-    distinct_ints_print_differently(count - 1, at)
     part_is_found(key, signed_decimal(count - 1), items[count - 1], :indexed, signed_decimal(at))
   }
 }

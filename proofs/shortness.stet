@@ -88,7 +88,6 @@ proof fn all_steps_pay(folders: [[u8]], steps: [[u8]]) {
     all_steps_pay(folders, earlier)
     decoding_never_grows(last)
     prove length(steps) == length(earlier) + last.size + 1
-    prove never_left(folders, steps) == min(kept, reached.size)
     if decoded(last) == ".." {
       prove reached == all_but_last(before)
     } else if decoded(last) != "." {

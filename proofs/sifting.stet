@@ -27,10 +27,6 @@ pub proof fn blanks_move_no_place(pairs: [[u8]], first: Int, name: [u8]) {
   claim kept[place_of(kept, name)..] == without_blanks(pairs[first..])
 
   spec before = without_blanks(pairs[..first])
-  prove pairs == pairs[..first] + [pairs[first]] + pairs[first + 1..]
   prove pairs[first].size > 0
   prove kept == before + [pairs[first]] + without_blanks(pairs[first + 1..])
-  prove every pair in before { not is_for(pair, name) }
-  prove kept[before.size] == pairs[first]
-  prove place_of(kept, name) == before.size
 }
