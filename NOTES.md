@@ -15,6 +15,8 @@
 4. Repeated query keys keep their order, and setting one key leaves the others alone.
 5. An empty value never looks like an absent one.
 6. What I put in a segment, a query or a fragment is what the other side decodes.
+7. A link never names its scheme's default port, and still leads to the port that I gave.
+8. A call that changes one part of a link leaves the other parts alone.
 
 ## Other rules
 - A base needs a scheme and a host. `file:` is refused, since browsers resolve links there by other
@@ -30,9 +32,12 @@
   doesn't go back to the root.
 - A supplied segment or slot value keeps only letters, digits and `-._~` unencoded. A query also
   keeps `/?:@`, and a fragment those and `!$&()*+,;=`. A space is always `%20`.
-- A `..` is a whole part of a segment if it has an end, `/`, `\` or `;` on each side.
+- A `..` is a whole part of a segment if it has an end, `/`, `\` or `;` on each side. A
+  filled segment is judged as a whole, so `../x` is refused in `{a}`, but not in `v{a}`.
+- A template's own text keeps `!$&'()*+,;=:@` unencoded.
 - A slot's name has ASCII letters, digits, `_`, `-` and `.`, and doesn't begin with a dot. A slot
   can't be empty or filled twice. A template can't have `?`, `#`, `%`, or an empty or dot segment.
+- A float is written as it prints, as in `3`, `1e+21`, `NaN` and `Infinity`.
 - A query name can't be empty. A field's name can't be empty or have a bracket.
 - `set` and `without` also remove a name's items and fields, such as `page[size]` for `page`. They
   compare keys after decoding, with `+` as a space.

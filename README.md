@@ -71,30 +71,63 @@ as text, or give a type of your own a `QueryValue` line, as tests/records.tests 
 ## What's proved
 
 These hold for every link and every text, as a reader that follows RFC 3986 finds them in the
-output. proved.stet has the claims, and spec/reader.stet has the reader.
+output. proved.stet has the claims, spec/reader.stet has the reader, and spec/spelling.stet has the
+table above.
 
-- `segment` adds exactly one segment, which decodes to the value. The scheme, host, port, earlier
-  segments, query and fragment stay as they were. `segments` and `append` leave those alone too,
-  and add as many segments as there are names or as the template has, whatever fills its slots.
-- No link's path has a `.` or `..` segment, even an encoded one. `segment` refuses a value that has
-  `..` between slashes, and accepts every value without `..` apart from `.` and the empty one.
+**Bases**
+- No link names its scheme's default port. A base that's accepted still leads to the port that its
+  address did, and keeps its scheme, user, host, query and fragment. The scheme and a web host are
+  put in lowercase, and what a URL can't hold is encoded.
+- Two links are equal exactly if their texts are.
+
+**Paths**
+- `segment` and `segments` add one segment for each value, which decodes to it and has nothing but
+  letters, digits, `-._~` and escapes.
+- A template that's accepted has its pattern's segments, text and slots. `fill` puts a value in each
+  slot of that name, and changes nothing else. It refuses only an empty value or a name that's not
+  an open slot's.
+- `append` adds one segment for each of the template's, which decodes to its text and values in
+  order. A value is encoded as `segment` does it, and the template's own `!$&'()*+,;=:@` are kept.
+- All three calls refuse exactly the segments that are empty, are `.`, or have `..` as a whole part
+  between slashes, backslashes or semicolons. `append` also refuses an open slot.
+- These calls and `trailing_slash` leave the scheme, host, port, earlier segments, query and
+  fragment as they were. No link's path has a `.` or `..` segment, even an encoded one.
+
+**Queries and fragments**
+- `add` keeps the query's pairs in order, and puts the new ones after them. `set` and `without`
+  keep other names' pairs, byte for byte and in order, and leave none of the name's old ones. `set`
+  puts the new ones where the name's first was.
+- The new pairs decode to exactly what the table says, in every style and at any depth. So a list's
+  items read back in order, an indexed item is found at its index, and a field by its name.
+- Only an absent value writes nothing, and that holds for an item or a field too.
+- A value is refused only if its name is empty, a field's name is empty or has a bracket, an item
+  has its list's separator, or a list needs `:indexed`. Those are always refused.
+- A text becomes itself, a Bool `true` or `false`, and an integer its digits.
+- A fragment decodes to its value. `without_query` and `without_fragment` remove their part. A call
+  that changes the query or the fragment leaves every other part alone.
+
+**Relative links**
 - A relative link resolves from its page to exactly the target's text, and no shorter reference
   leads to the same components.
-- `add` keeps the query's pairs in order, and puts the new ones after them. `set` and `without`
-  keep other names' pairs, byte for byte and in order, and leave none of the name's old ones.
-- An absent value writes nothing, and any other value writes at least one pair, under its own name.
-  A text decodes to itself even if it's empty, a flag has no `=`, and a repeated list's items
-  decode to themselves in order.
-- A fragment decodes to its value.
-- No index in the package is ever out of range.
+
+No index in the package is ever out of range.
+
+## Where the proofs stop
+
+- They start from the text that a segment, a slot's value or a fragment prints as, and from the
+  `Value` that a type of your own gives.
+- They rely on the standard library's claims about splitting an address and about percent-encoding.
+- They're about calls that return, and not about time or memory.
 
 ## What's only tested
 
-- Parsing a base, including dropping default ports, and parsing a template.
-- That a slot's value lands in its slot, and that `segments` writes each name as `segment` does.
-- How records and the other five list styles are spelled, and which of them are refused.
-- That `set` keeps a name's place, and that `..` is refused next to a backslash or a semicolon.
-- Turning numbers, optionals, lists and Maps into values.
+- Which addresses and patterns are accepted, and that a base keeps its path.
+- Which characters a query or a fragment leaves unencoded, apart from those that would change what
+  it decodes to.
+- Turning floats, arrays and Maps into values. Optionals and lists are proved only for `Text?` and
+  `List<Value>`, though other kinds of them run the same code.
+- Which of two equally short relative links is chosen.
+- Which `Problem` a refusal gives, and that its message repeats no address or value.
 - That the proofs' reader agrees with the standard library's `url.resolve`.
 
 Writing a value recurses, so one that's nested tens of thousands deep can overflow the stack. `set`
