@@ -1,6 +1,6 @@
 // The part of a link before its path, which nothing changes once it has been parsed.
 import url
-import ../spec/reader { implied_port, is_undivided, marked, port_of }
+import ../spec/reader { implied_port, is_undivided, port_of }
 import ./problem { Problem }
 
 // The authority is the host, with the user before it and the port after it if there are any.

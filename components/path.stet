@@ -4,7 +4,7 @@ import ../proofs/dots
 import ../proofs/escapes
 import ../proofs/splitting
 import ../spec/reader {
-  climbs, decoded, is_dot_segment, is_undivided, pchar, unreserved, stays_inside,
+  climbs, decoded, is_dot_segment, is_undivided, pchar, stays_inside, unreserved,
 }
 import ./encoding { kept_in_segment, kept_in_template }
 import ./problem { Problem }
