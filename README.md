@@ -38,7 +38,7 @@ fails with a `Problem`, which prints as a sentence.
 | Call | What it does |
 |-|-|
 | `Link.parse(address)` | Reads an absolute URL. It drops a default port and resolves `.` and `..`. |
-| `segment(value)`, `segments(names)` | Appends one segment for each value, which may be anything that prints: text, a number, a date, an id. It refuses an empty one, `.`, and one with `..` as a whole part. |
+| `segment(value)`, `segments(names)` | Appends one segment for each value, which may be anything that prints: text, a number, a date, an id. It refuses an empty one, `.`, and one with `..` as a whole part. For a file's path, write `segments(path.split('/').list())`. |
 | `Template.parse(path)`, `fill(name, value)` | Reads a path with `{named}` slots, and fills one. |
 | `append(template)` | Appends a template, and refuses one with a slot still open. |
 | `trailing_slash()` | Ends the path with a slash. |

@@ -56,8 +56,10 @@ pub fn Link.segment(take self, value: any Shown) -> Link fails Problem {
   self
 }
 
-// Appends each name as `segment` does, as for those in a file's path.
-pub fn Link.segments(take self, names: [any Shown]) -> Link fails Problem {
+// Appends each name as `segment` does. For a file's path, pass `path.split('/').list()`.
+//
+// The names are a List, because a slice would also accept a text, as a list of its bytes.
+pub fn Link.segments(take self, names: List<any Shown>) -> Link fails Problem {
   @path.add_segments(names.map(name => "{name}"))
   self
 }

@@ -29,7 +29,7 @@ PROGRAM
 
 check 'segment(text)' 'https://h/faq '
 check 'segments([text])' 'https://h/faq '
-check 'segments(text)' 'error: type-mismatch'
+check 'segments(text)' ': error: '  # From the compiler.
 check 'append(linkparts.Template.parse(`{a}`).fill("a", text))' 'https://h/faq '
 check 'set("a", text)' 'https://h/?a=faq '
 check 'add("a", text)' 'https://h/?a=faq '

@@ -25,6 +25,14 @@ test "a base can be used again" {
   expect base == api()
 }
 
+test "the names may be an array, a List or a slice" {
+  array = [3, 1]
+  names = "docs/faq.html".split('/').list()
+  expect api().segments(array).text() == "https://api.test/v1/3/1"
+  expect api().segments(names).text() == "https://api.test/v1/docs/faq.html"
+  expect api().segments(names[1..]).text() == "https://api.test/v1/faq.html"
+}
+
 test "a trailing slash is added once" {
   expect api().trailing_slash().trailing_slash().text() == "https://api.test/v1/"
   expect Link.parse("https://h").trailing_slash().text() == "https://h/"
