@@ -307,6 +307,24 @@ pub proof fn an_item_is_found_at_its_index(name: Str, items: List<Value>, at: In
   nesting.item_is_found(name, items, items.size, at)
 }
 
+// This one is about the whole query, since that's where a server looks for the index.
+pub proof fn an_added_item_shares_its_index_with_nothing(
+  link: Link,
+  name: Str,
+  items: List<Value>,
+  at: Int,
+) {
+  require 0 <= at < items.size, items[at] is not :absent
+
+  spec key = inner_key(name, signed_decimal(at))
+
+  claim if link.add(name, Value.list(items), :indexed) returns changed {
+    params_under(params_of(pairs_in(changed.text())), key) == params_for(key, items[at], :indexed)
+  }
+
+  nesting.item_is_found(name, items, items.size, at)
+}
+
 pub proof fn a_field_is_found_by_its_name(
   name: Str,
   record: Record,

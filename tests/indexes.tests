@@ -1,5 +1,6 @@
 // A server keeps one item for each index, so the :indexed style mustn't use an index twice.
-import linkparts { Link, Record }
+import linkparts { Link, Record, Value }
+import url
 
 fn at(rest: Str) -> Link { Link.parse("https://h/{rest}") }
 
@@ -10,4 +11,58 @@ test "a second indexed list can't take the first one's indexes" {
 
 test "nor can a field that's given twice" {
   expect at("").set("f", Record().field("t", ["a"]).field("t", ["b"]), :indexed) fails _
+}
+
+// With so few names, lists often meet.
+type Name = a | b
+type Shape = leaf | absent | list(List<Shape>) | record(List<(Name, Shape)>)
+data Call { is_add: Bool, name: Name, shape: Shape }
+
+// Gives each item of each list an id of its own. A text has the ids of the items that it's inside.
+fn labeled(shape: Shape, ids: Str, edit last_id: Int) -> Value {
+  match shape {
+    :leaf => :text(ids)
+    :absent => :absent
+    :list(shapes) => :list(shapes.map(item => {
+      last_id += 1
+      labeled(item, "{ids} {last_id}", edit last_id)
+    }))
+    :record(fields) => {
+      var record = Record()
+      for (name, field) in fields {
+        record = record.field(name.name, labeled(field, ids, edit last_id))
+      }
+
+      :record(record)
+    }
+  }
+}
+
+fn expect_one_item_at_each_index(link: Link) {
+  var id_at = Map<Text, Text>()
+  for param in url.parse_query(link.text().cut('?').1 else "") {
+    var place = "", ids = param.value.words()
+    for step in param.name.split('[') {
+      place.add(step)
+      if step[0].is_digit() and ids.next() is some(id) {
+        expect id_at.get_or_insert(place, id) == id
+      }
+    }
+  }
+}
+
+test "whatever is added or set, a server finds one item at each index" (calls: List<Call>) {
+  var link = at(""), last_id = 0
+  for call in calls {
+    (name, value) = (call.name.name, labeled(call.shape, "", edit last_id))
+    link = (if call.is_add {
+      link.add(name, value, :indexed)
+    } else {
+      link.set(name, value, :indexed)
+    }) catch _ {
+      continue
+    }
+
+    expect_one_item_at_each_index(link)
+  }
 }
