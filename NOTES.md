@@ -7,6 +7,8 @@
   bare name (`?tags`), which some servers read as one empty item.
 - Does "shortest" include `/path`, `//host/path` and the empty reference? Here it does. So a site
   that's built with these links can't be moved to another folder without being built again.
+- Should `add` of an indexed list go on from the name's last index? It starts at 0, and is refused
+  if an index is in use. Going on would have to guess where a list that has gaps ended.
 
 ## Rules that must always hold
 1. A segment that I supply stays one segment. It never climbs the path or changes the host.
@@ -17,6 +19,7 @@
 6. What I put in a segment, a query or a fragment is what the other side decodes.
 7. A link never names its scheme's default port, and still leads to the port that I gave.
 8. A call that changes one part of a link leaves the other parts alone.
+9. An indexed item never takes an index that's already in use.
 
 ## Other rules
 - A base needs a scheme and a host. `file:` is refused, since browsers resolve links there by other

@@ -65,8 +65,11 @@ Brackets, spaces and pipes are shown here as a server sees them, after decoding.
 | | `:comma`, `:space`, `:pipe` | `t=a,b`, `t=a b`, `t=a\|b` |
 | `Record().field("by", Record().field("id", 7))`, or a Map | | `t[by][id]=7` |
 
-Only `:indexed` can write a list that holds lists, records or absent items. Pass a date or a decimal
-as text, or give a type of your own a `QueryValue` line, as tests/records.tests does.
+Only `:indexed` can write a list that holds lists, records or absent items. It numbers each list
+from 0 and refuses to use an index twice, so pass all of a name's items in one list.
+
+Pass a date or a decimal as text, or give a type of your own a `QueryValue` line, as
+tests/records.tests does.
 
 ## What's proved
 
@@ -99,9 +102,11 @@ table above.
   puts the new ones where the name's first was.
 - The new pairs decode to exactly what the table says, in every style and at any depth. So a list's
   items read back in order, an indexed item is found at its index, and a field by its name.
+- An item of a list that `add` writes with `:indexed` shares its index with nothing else in the query.
 - Only an absent value writes nothing, and that holds for an item or a field too.
 - A value is refused only if its name is empty, a field's name is empty or has a bracket, an item
-  has its list's separator, or a list needs `:indexed`. Those are always refused.
+  has its list's separator, a list needs `:indexed`, or an item's index is in use, at any depth.
+  Those are always refused.
 - A text becomes itself, a Bool `true` or `false`, and an integer its digits.
 - A fragment decodes to its value. `without_query` and `without_fragment` remove their part. A call
   that changes the query or the fragment leaves every other part alone.
@@ -131,4 +136,5 @@ No index in the package is ever out of range.
 - That the proofs' reader agrees with the standard library's `url.resolve`.
 
 Writing a value recurses, so one that's nested tens of thousands deep can overflow the stack. `set`
-reads the whole query, so use `add` or a list for thousands of values.
+reads the whole query, and so does `add` of an indexed list, so use a plain `add` or one list for
+thousands of values.

@@ -6,6 +6,7 @@ must only panic explicitly
 
 import url
 import ./components/encoding { kept_in_fragment }
+import ./components/indexes { check_indexes }
 import ./components/origin { Origin }
 import ./components/pairs
 import ./components/path { LinkPath }
@@ -17,7 +18,10 @@ import ./components/value as values
 import ./proofs/shortness
 import ./proofs/splitting
 import ./proofs/walking
-import ./spec/reader { Components, follow, pairs_in, recompose, segments_of, split, without_blanks }
+import ./spec/reader {
+  Components, follow, pairs_in, params_of, recompose, segments_of, split, without_blanks,
+}
+import ./spec/spelling { has_free_indexes, is_writable, params_for }
 
 pub type Problem = problem.Problem
 pub type ListStyle = pairs.ListStyle
@@ -82,15 +86,32 @@ pub fn Link.trailing_slash(take self) -> Link {
 // absent value, such as none, removes the name.
 pub fn Link.set(take self, name: Str, value: any QueryValue, style: ListStyle = :repeat) -> Link
     fails Problem {
-  @query.replace(name, pairs.pairs_of(name, value.query_value(), style))
+  @query.replace(name, new_pairs([], name, value.query_value(), style))
   self
 }
 
 // Adds a value at the end of the query, and keeps those that the name already has.
+//
+// An indexed list is numbered from 0, so this fails if the query already has one of its indexes.
 pub fn Link.add(take self, name: Str, value: any QueryValue, style: ListStyle = :repeat) -> Link
     fails Problem {
-  @query.add(pairs.pairs_of(name, value.query_value(), style))
+  @query.add(new_pairs(@query.pairs, name, value.query_value(), style))
   self
+}
+
+// The pairs for a value that has to share the query with the earlier ones.
+fn new_pairs(earlier: [Text], name: Str, value: Value, style: ListStyle) -> List<Text>
+    fails Problem {
+  claim if succeeds { pairs.stand_for(result, name, value, style) }
+  claim if succeeds { params_of(result) == params_for(name, value, style) }
+  claim succeeds
+    == (name != ""
+      and is_writable(value, style)
+      and (style != :indexed or has_free_indexes(without_blanks(earlier), name, value)))
+
+  written = pairs.pairs_of(name, value, style)
+  if style == :indexed { check_indexes(earlier, name, value) }
+  written
 }
 
 // Removes all of a name's values from the query, including parts such as `name[0]`.

@@ -15,7 +15,9 @@ import ./spec/reader {
   pairs_in, params_of, params_under, port_of, port_reached, resolve, segments_of, split,
   stays_inside,
 }
-import ./spec/spelling { inner_key, is_writable, params_for, separator_of, text_of }
+import ./spec/spelling {
+  has_free_indexes, inner_key, is_writable, params_for, separator_of, text_of,
+}
 
 // ## Bases
 
@@ -259,7 +261,11 @@ pub fn only_what_would_be_lost_is_refused(
   value: Value,
   style: ListStyle,
 ) -> (Bool, Bool) {
-  claim result.0 == (name != "" and is_writable(value, style)) and result.1 == result.0
+  spec can_write = name != "" and is_writable(value, style)
+
+  claim result.0 == (can_write and (style != :indexed or has_free_indexes([], name, value)))
+  claim result.1
+    == (can_write and (style != :indexed or has_free_indexes(pairs_in(link.text()), name, value)))
 
   after_set = some(link.set(name, value, style)) catch _ { none }
   after_add = some(link.add(name, value, style)) catch _ { none }
@@ -318,11 +324,22 @@ pub proof fn an_added_item_shares_its_index_with_nothing(
 
   spec key = inner_key(name, signed_decimal(at))
 
-  claim if link.add(name, Value.list(items), :indexed) returns changed {
-    params_under(params_of(pairs_in(changed.text())), key) == params_for(key, items[at], :indexed)
+  claim if link.text() returns before
+      and link.add(name, Value.list(items), :indexed) returns changed
+      and changed.text() returns after {
+    params_under(params_of(pairs_in(before)), key).size == 0
+      and params_under(params_of(pairs_in(after)), key) == params_for(key, items[at], :indexed)
   }
 
-  nesting.item_is_found(name, items, items.size, at)
+  if link.text() returns before
+      and link.add(name, Value.list(items), :indexed) returns changed
+      and changed.text() returns after {
+    spec added = pairs_in(after)[pairs_in(before).size..]
+    add_keeps_every_pair_in_order(link, name, :list(items), :indexed)
+    prove pairs_in(after) == pairs_in(before) + added
+    prove has_free_indexes(pairs_in(before), name, :list(items))
+    nesting.free_item_is_found(pairs_in(before), added, name, items, at)
+  }
 }
 
 pub proof fn a_field_is_found_by_its_name(

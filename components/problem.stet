@@ -12,6 +12,7 @@ pub type Problem =
   | invalid_field_name(key: Text)
   | needs_indexed_style(key: Text)
   | item_has_separator(key: Text)
+  | index_in_use(key: Text)
 
 pub Problem is Shown {
   fn text(self) -> Text {
@@ -30,6 +31,7 @@ pub Problem is Shown {
       :needs_indexed_style(key) =>
         "the list {key} has a nested or missing item, which only the indexed style can write"
       :item_has_separator(key) => "an item of the list {key} contains its style's separator"
+      :index_in_use(key) => "two items would both be {key}, so put them in one list"
     }
   }
 }

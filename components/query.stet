@@ -88,7 +88,7 @@ fn without_name(pairs: [Text], name: Str) -> List<Text> {
 
 // Whether the pair's key is the name or a part of it, such as `name[0]`. The key is compared as a
 // server would read it, since a parsed address may spell it another way.
-fn belongs_to(pair: Str, name: Str) -> Bool {
+pub fn belongs_to(pair: Str, name: Str) -> Bool {
   claim result == is_for(pair, name)
 
   key = pair.cut('=').0.percent_decode_lenient(plus_is_space: true)

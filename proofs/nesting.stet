@@ -1,8 +1,10 @@
 // Lemmas about the keys of a nested value's pairs.
 import ../components/pairs { ListStyle }
 import ../components/value { Field, Value }
-import ../spec/reader { is_under, params_under }
-import ../spec/spelling { indexed_params, inner_key, params_for }
+import ../spec/reader { is_under, params_of, params_under }
+import ../spec/spelling {
+  has_free_indexes, indexed_params, inner_key, item_keys, keys_in_list, params_for,
+}
 
 proof fn stay_under_their_key(key: [u8], value: Value, style: ListStyle) {
   claim every param in params_for(key, value, style) { is_under(param.key, key) }
@@ -74,4 +76,57 @@ pub proof fn item_is_found(key: [u8], items: [Value], count: Int, at: Int) {
     item_is_found(key, items, count - 1, at)
     part_is_found(key, signed_decimal(count - 1), items[count - 1], :indexed, signed_decimal(at))
   }
+}
+
+pub proof fn items_are_under_their_key(key: [u8], value: Value) {
+  claim every inner in item_keys(key, value) { is_under(inner, key) }
+
+  if value is :list(items) {
+    prove every at, item in items {
+      every inner in item_keys(inner_key(key, signed_decimal(at)), item) { is_under(inner, key) }
+    } by {
+      items_are_under_their_key(inner_key(key, signed_decimal(at)), item)
+    }
+  }
+
+  if value is :record(record) {
+    prove every field in record.fields {
+      every inner in item_keys(inner_key(key, field.name), field.value) { is_under(inner, key) }
+    } by {
+      items_are_under_their_key(inner_key(key, field.name), field.value)
+    }
+  }
+}
+
+proof fn item_has_a_key(key: [u8], items: [Value], count: Int, at: Int) {
+  require 0 <= at < count <= items.size, items[at] is not :absent
+  decreases count
+  claim keys_in_list(key, items, count).has(inner_key(key, signed_decimal(at)))
+
+  if at < count - 1 { item_has_a_key(key, items, count - 1, at) }
+}
+
+pub proof fn free_item_is_found(
+  earlier: [[u8]],
+  added: [[u8]],
+  key: [u8],
+  items: List<Value>,
+  at: Int,
+) {
+  require 0 <= at < items.size, items[at] is not :absent
+  require has_free_indexes(earlier, key, :list(items))
+  require params_of(added) == params_for(key, :list(items), :indexed)
+
+  spec own_key = inner_key(key, signed_decimal(at))
+
+  claim params_under(params_of(earlier), own_key).size == 0
+  claim params_under(params_of(earlier + added), own_key)
+    == params_for(own_key, items[at], :indexed)
+
+  item_has_a_key(key, items, items.size, at)
+  item_is_found(key, items, items.size, at)
+  prove every param in params_of(earlier) { not is_under(param.key, own_key) }
+  prove params_under(params_of(earlier), own_key) == []
+  prove params_of(earlier + added) == params_of(earlier) + params_of(added)
+  prove params_under(params_of(added), own_key) == params_for(own_key, items[at], :indexed)
 }

@@ -2,7 +2,7 @@
 // claims use these definitions, and the code doesn't.
 import ../components/pairs { ListStyle }
 import ../components/value { Value }
-import ./reader { Param }
+import ./reader { Param, is_for }
 
 // The decoded pairs for a value, in order.
 pub spec fn params_for(key: [u8], value: Value, style: ListStyle) -> [Param] {
@@ -76,4 +76,33 @@ pub spec fn is_flat_item(item: Value, style: ListStyle) -> Bool {
 
 pub spec fn is_field_name(name: [u8]) -> Bool {
   name != "" and not name.has('[') and not name.has(']')
+}
+
+// The key of each item that the indexed style writes, at any depth.
+pub spec fn item_keys(key: [u8], value: Value) -> [[u8]] {
+  match value {
+    :absent | :flag | :text(_) => []
+    :list(items) => keys_in_list(key, items, items.size)
+    :record(record) =>
+      record.fields.flat_map(field => item_keys(inner_key(key, field.name), field.value))
+  }
+}
+
+// Those of the first `count` items, each after the ones that are inside it.
+pub spec fn keys_in_list(key: [u8], items: [Value], count: Int) -> [[u8]] {
+  if not 0 < count <= items.size { return [] }
+
+  own = inner_key(key, signed_decimal(count - 1))
+  item = items[count - 1]
+  keys_in_list(key, items, count - 1)
+    + item_keys(own, item)
+    + if item is :absent { [] } else { [own] }
+}
+
+// Whether each of the value's items would have its key to itself, after the earlier pairs.
+pub spec fn has_free_indexes(earlier: [[u8]], name: [u8], value: Value) -> Bool {
+  keys = item_keys(name, value)
+  keys.all_distinct(key => key) and every key in keys {
+    every pair in earlier { not is_for(pair, key) }
+  }
 }

@@ -6,11 +6,31 @@ fn at(rest: Str) -> Link { Link.parse("https://h/{rest}") }
 
 test "a second indexed list can't take the first one's indexes" {
   link = at("").add("sort", [Record().field("by", "date")], :indexed)
-  expect link.add("sort", [Record().field("by", "name")], :indexed) fails _
+  expect link.add("sort", [Record().field("by", "name")], :indexed) fails :index_in_use("sort[0]")
 }
 
 test "nor can a field that's given twice" {
-  expect at("").set("f", Record().field("t", ["a"]).field("t", ["b"]), :indexed) fails _
+  expect at("")
+    .set("f", Record().field("t", ["a"]).field("t", ["b"]), :indexed) fails :index_in_use("f[t][0]")
+}
+
+test "a base's indexes are in use too, however they're spelled" {
+  link = at("?" + each("f[t][1]=x", "f%5bt%5d%5b1%5d", "f[t][1][id]=x"))
+  expect link.add("f[t]", [1, 2], :indexed) fails :index_in_use("f[t][1]")
+  expect link.add("f", Record().field("t", [1, 2]), :indexed) fails :index_in_use("f[t][1]")
+  expect link.set("f[t]", [1], :indexed) == at("?f%5Bt%5D%5B0%5D=1")
+}
+
+test "a name can still be repeated, and gain indexes that are free" {
+  link = at("?t[0]=a&t[10]=b&tt[1]=c")
+    .add("t", [none, some(2)], :indexed)
+    .add("f", Record().field("x", [3]), :indexed)
+    .add("f", Record().field("y", [4]).field("z", 5).field("z", 6), :indexed)
+
+  expect link.text().percent_decode()
+    == "https://h/?t[0]=a&t[10]=b&tt[1]=c&t[1]=2&f[x][0]=3&f[y][0]=4&f[z]=5&f[z]=6"
+
+  expect at("").add("t", [1]).add("t", [2]) == at("?t=1&t=2")
 }
 
 // With so few names, lists often meet.

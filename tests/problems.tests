@@ -33,4 +33,7 @@ test "a problem says what's wrong, and repeats no address or value" {
 
   expect refusal(() => api().set("t", ["secret,"], :comma))
     == "an item of the list t contains its style's separator"
+
+  expect refusal(() => api().add("t", ["secret"], :indexed).add("t", ["secret"], :indexed))
+    == "two items would both be t[0], so put them in one list"
 }
