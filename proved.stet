@@ -200,9 +200,15 @@ pub proof fn a_text_or_a_bool_is_never_absent(borrowed: Str, owned: Text, is_on:
   claim is_text(converted(is_on), if is_on { "true" } else { "false" })
 }
 
-pub proof fn an_integer_is_its_digits(int: Int, signed: i32, a: u8, b: u16, c: u32, d: u64) {
-  claim is_text(converted(int), signed_decimal(int))
-  claim is_text(converted(signed), signed_decimal(signed))
+pub proof fn a_signed_integer_is_its_digits(a: i8, b: i16, c: i32, d: Int, e: i128) {
+  claim is_text(converted(a), signed_decimal(a))
+  claim is_text(converted(b), signed_decimal(b))
+  claim is_text(converted(c), signed_decimal(c))
+  claim is_text(converted(d), signed_decimal(d))
+  claim is_text(converted(e), signed_decimal(e))
+}
+
+pub proof fn an_unsigned_integer_is_its_digits(a: u8, b: u16, c: u32, d: u64) {
   claim is_text(converted(a), signed_decimal(a))
   claim is_text(converted(b), signed_decimal(b))
   claim is_text(converted(c), signed_decimal(c))

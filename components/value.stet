@@ -43,7 +43,19 @@ pub Int is QueryValue {
   fn query_value(self) -> Value { :text("{self}") }
 }
 
+pub i8 is QueryValue {
+  fn query_value(self) -> Value { :text("{self}") }
+}
+
+pub i16 is QueryValue {
+  fn query_value(self) -> Value { :text("{self}") }
+}
+
 pub i32 is QueryValue {
+  fn query_value(self) -> Value { :text("{self}") }
+}
+
+pub i128 is QueryValue {
   fn query_value(self) -> Value { :text("{self}") }
 }
 
@@ -60,6 +72,10 @@ pub u32 is QueryValue {
 }
 
 pub u64 is QueryValue {
+  fn query_value(self) -> Value { :text("{self}") }
+}
+
+pub F32 is QueryValue {
   fn query_value(self) -> Value { :text("{self}") }
 }
 

@@ -9,7 +9,11 @@ fn written(value: any QueryValue) -> Text {
 test "false, zero and an empty text aren't absent" {
   expect written(false) == "?v=false"
   expect written(0) == "?v=0"
+  expect written(i8(0)) == "?v=0"
+  expect written(i16(0)) == "?v=0"
   expect written(i32(0)) == "?v=0"
+  expect written(i128(0)) == "?v=0"
+  expect written(F32(0.0)) == "?v=0"
   expect written(u8(0)) == "?v=0"
   expect written(u16(0)) == "?v=0"
   expect written(u32(0)) == "?v=0"
@@ -22,6 +26,9 @@ test "false, zero and an empty text aren't absent" {
 test "each integer type is written in full at the ends of its range" {
   expect written(Int.min_value()) == "?v=-9223372036854775808"
   expect written(Int.max_value()) == "?v=9223372036854775807"
+  expect written(i8.min_value()) == "?v=-128"
+  expect written(i16.min_value()) == "?v=-32768"
+  expect written(i128(Int.min_value()) * 10) == "?v=-92233720368547758080"
   expect written(i32.min_value()) == "?v=-2147483648"
   expect written(i32.max_value()) == "?v=2147483647"
   expect written(u8.max_value()) == "?v=255"
@@ -33,6 +40,7 @@ test "each integer type is written in full at the ends of its range" {
 test "a float is written as it prints, with its exponent's plus encoded" {
   expect written(3.0) == "?v=3"
   expect written(0.1 + 0.2) == "?v=0.30000000000000004"
+  expect written(F32(0.1)) == "?v=0.1"
   expect written(1.0e21) == "?v=1e%2B21"
   expect written(-F64.infinity()) == "?v=-Infinity"
   expect written(0.0 / 0.0) == "?v=NaN"
