@@ -47,6 +47,33 @@ test "dot segments are resolved, however they're spelled" {
   expect reread("https://h/a/..//b") == "https://h//b"
 }
 
+table Step     | spelling: Str {
+  name         | "a"
+  empty        | ""
+  escapes      | "%2e%2fB"
+  three_dots   | "..."
+  stay         | "."
+  escaped_stay | "%2E"
+  up           | ".."
+  escaped_up   | ".%2e"
+}
+
+test "a base keeps each segment that no later step climbs out of" (steps: List<Step>) {
+  var kept = List<Str>()
+  for step in steps {
+    match step {
+      :stay | :escaped_stay => {}
+      :up | :escaped_up => _ = kept.pop()
+      else => kept.push(step.spelling)
+    }
+  }
+
+  if steps.last() is some(:stay | :escaped_stay | :up | :escaped_up) { kept.push("") }
+
+  path = steps.map(step => "/" + step.spelling).join("")
+  expect reread("https://h{path}?/..#/..") == "https://h/" + kept.join("/") + "?/..#/.."
+}
+
 test "escapes and empty parts are kept as they're written" {
   address =
     "https://h" + each("/a%2fb/%7E/%FF", "//a//", "/?", "/#", "/?a&b=&&c=1+2&", "/?a=b=c#?/")

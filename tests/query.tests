@@ -37,6 +37,14 @@ test "a base that ends in a separator doesn't get another" {
   expect at("?").without("a") == at("?")
 }
 
+// The claims about a query's pairs skip empty ones, so they would allow a stray ? or &.
+test "a call that has nothing to change leaves the query's text as it was" {
+  link = at(each("", "?", "?a", "?a=1&", "?&a=1&&b"))
+  expect link.without("x") == link
+  expect link.set("x", Value.absent) == link
+  expect link.add("a", Value.absent) == link
+}
+
 test "a value needs a name" {
   expect at("").set("", 1) fails :empty_name
   expect at("").add("", Value.flag) fails :empty_name
