@@ -3,8 +3,18 @@
 ## Open questions
 - Is a supplied segment such as `../x` data, or an attempt to climb? Encoded, it's one segment, but
   a proxy that decodes a path before it routes would climb. It's refused, which is the safer choice.
+- Should `..?x`, `..#x`, `/` and `./` be refused too? They're accepted and encoded. A proxy that
+  decodes a path and then parses it again as a URL would climb on the first two, and would take the
+  last two for the folder itself. Refusing them would also refuse real names, such as a tag `/`.
 - How does an empty list stay distinct from an absent one? No standard says. It's written as its
-  bare name (`?tags`), which some servers read as one empty item.
+  bare name (`?tags`), which some servers read as one empty item. So adding an empty list to
+  `?tags=a` gives them a second item. It could write nothing when the name is already there.
+- Should a list or a record that holds only absent values be absent too? It's written as an empty
+  one, so a filter with no field set sends `?filter`.
+- Should `add` refuse a list when the name already has one in a joined or a different style? It
+  writes `t=a,b&t=c` or `t[]=a&t[0]=b`, of which some servers keep only the last.
+- Should a value's depth be limited? It isn't, and memory grows with its square: 200 MB at 10,000
+  levels, and 3 GB at 40,000. That matters only if a program nests values as outside data tells it.
 - Does "shortest" include `/path`, `//host/path` and the empty reference? Here it does. So a site
   that's built with these links can't be moved to another folder without being built again.
 - Should `add` of an indexed list go on from the name's last index? It starts at 0, and is refused
@@ -27,7 +37,8 @@
 - The default ports are those of http, https, ws, wss and ftp. Only under those schemes is the host
   put in lowercase. An empty path becomes `/` under every scheme.
 - A base keeps its user, its query and its fragment, and the spelling of its escapes. What a URL
-  can't hold, such as a space or a brace, is encoded, so a base has no slots.
+  can't hold, such as a space or a brace, is encoded, so a base has no slots. Square brackets are
+  kept, and so is a `%` in the query that begins no escape.
 - Links are compared by their spelling: `/%7Ea` and `/~a` are different paths, and so are `/a` and
   `/a/`. For the same reason, the root of another host is `//host/` and not `//host`.
 - If a link from the page's folder is as short as one from the root, it's the one that's chosen.
@@ -45,5 +56,5 @@
 - `set` and `without` also remove a name's items and fields, such as `page[size]` for `page`. They
   compare keys after decoding, with `+` as a space.
 - An item that contains its list's separator is refused in the comma, space and pipe styles.
-- An absent item of an indexed list leaves a gap in the indexes. A list or a record that holds only
-  absent values is written as an empty one.
+- An absent item of an indexed list leaves a gap in the indexes, so one at the end leaves no trace.
+- A `Problem` repeats no address or value, but does name a slot or a key, and that includes a Map's.

@@ -80,7 +80,7 @@ table above.
 **Bases**
 - No link names its scheme's default port. A base that's accepted still leads to the port that its
   address did, and keeps its scheme, user, host, query and fragment. The scheme and a web host are
-  put in lowercase, and what a URL can't hold is encoded.
+  put in lowercase, and characters such as a space or a brace are encoded.
 - Two links are equal exactly if their texts are.
 
 **Paths**
@@ -102,7 +102,7 @@ table above.
   puts the new ones where the name's first was.
 - The new pairs decode to exactly what the table says, in every style and at any depth. So a list's
   items read back in order, an indexed item is found at its index, and a field by its name.
-- An item of a list that `add` writes with `:indexed` shares its index with nothing else in the query.
+- An item that `add` writes with `:indexed` shares its index with nothing else in the query.
 - Only an absent value writes nothing, and that holds for an item or a field too.
 - A value is refused only if its name is empty, a field's name is empty or has a bracket, an item
   has its list's separator, a list needs `:indexed`, or an item's index is in use, at any depth.
@@ -128,13 +128,17 @@ No index in the package is ever out of range.
 
 - Which addresses and patterns are accepted, and that a base keeps its path.
 - Which characters a query or a fragment leaves unencoded, apart from those that would change what
-  it decodes to.
+  it decodes to, and that changing a query leaves no stray `?` or `&`.
 - Turning floats, arrays and Maps into values. Optionals and lists are proved only for `Text?` and
   `List<Value>`, though other kinds of them run the same code.
 - Which of two equally short relative links is chosen.
+- That `segments` doesn't compile with one text in place of a list.
 - Which `Problem` a refusal gives, and that its message repeats no address or value.
 - That the proofs' reader agrees with the standard library's `url.resolve`.
 
-Writing a value recurses, so one that's nested tens of thousands deep can overflow the stack. `set`
-reads the whole query, and so does `add` of an indexed list, so use a plain `add` or one list for
-thousands of values.
+## Large inputs
+
+- `set` reads the whole query, and so does `add` of an indexed list, so 10,000 such calls take about
+  a second. For more values than that, use a plain `add` or one list.
+- Writing a value takes memory by the square of its depth, about 200 MB at 10,000 levels, and it
+  recurses. Limit the depth of a value that's made from outside data.
