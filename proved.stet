@@ -342,8 +342,6 @@ pub proof fn an_added_item_shares_its_index_with_nothing(
       and changed.text() returns after {
     spec added = pairs_in(after)[pairs_in(before).size..]
     add_keeps_every_pair_in_order(link, name, :list(items), :indexed)
-    prove pairs_in(after) == pairs_in(before) + added
-    prove has_free_indexes(pairs_in(before), name, :list(items))
     nesting.free_item_is_found(pairs_in(before), added, name, items, at)
   }
 }

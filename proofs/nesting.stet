@@ -125,8 +125,5 @@ pub proof fn free_item_is_found(
 
   item_has_a_key(key, items, items.size, at)
   item_is_found(key, items, items.size, at)
-  prove every param in params_of(earlier) { not is_under(param.key, own_key) }
-  prove params_under(params_of(earlier), own_key) == []
   prove params_of(earlier + added) == params_of(earlier) + params_of(added)
-  prove params_under(params_of(added), own_key) == params_for(own_key, items[at], :indexed)
 }

@@ -91,7 +91,10 @@ proof fn all_steps_pay(folders: [[u8]], steps: [[u8]]) {
     if decoded(last) == ".." {
       prove reached == all_but_last(before)
     } else if decoded(last) != "." {
+      // A name is added to the path.
       prove reached == before + [last]
+
+      // So it costs as much there as it does in the steps.
       prove length(reached[kept..]) == length(before[kept..]) + last.size + 1
     }
   } else {

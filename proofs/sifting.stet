@@ -27,6 +27,5 @@ pub proof fn blanks_move_no_place(pairs: [[u8]], first: Int, name: [u8]) {
   claim kept[place_of(kept, name)..] == without_blanks(pairs[first..])
 
   spec before = without_blanks(pairs[..first])
-  prove pairs[first].size > 0
   prove kept == before + [pairs[first]] + without_blanks(pairs[first + 1..])
 }
