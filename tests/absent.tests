@@ -1,0 +1,59 @@
+// A record or an indexed list that holds only absent values is absent too, and not empty.
+import linkparts { Link, ListStyle, Record, Value }
+
+fn at(rest: Str) -> Link { Link.parse("https://h/{rest}") }
+
+// Decodes the link, so that its brackets are easy to read.
+fn decoded(link: Link) -> Text? { link.text().percent_decode() }
+
+const nothing: Text? = none
+
+fn no_id() -> Record { Record().field("id", nothing) }
+
+test "a filter with nothing chosen isn't sent, but one with no fields is" {
+  style = each(ListStyle.all)
+  link = at("?filter[state]=open&page=2")
+  filter = Record().field("state", nothing).field("owner", nothing)
+  expect link.set("filter", filter, style) == at("?page=2")
+  expect link.add("filter", filter, style) == link
+  expect at("").add("filter", filter, style) == at("")
+  expect link.set("filter", Record(), style) == at("?filter&page=2")
+}
+
+test "nor is a record of absent fields inside another" {
+  expect decoded(at("").set("f", Record().field("by", no_id()).field("s", "")))
+    == "https://h/?f[s]="
+  expect at("").set("f", Record().field("by", no_id())) == at("")
+  expect decoded(at("").set("f", Record().field("by", Record()))) == "https://h/?f[by]"
+}
+
+test "nor a Map of absent values" {
+  expect at("?f[a]=1").set("f", Map.of_pairs([("a", nothing), ("b", nothing)])) == at("")
+  expect at("?f[a]=1").set("f", Map<Text, Text?>()) == at("?f")
+}
+
+test "nor an indexed list of absent items" {
+  expect at("?t=a").set("t", [nothing, nothing], :indexed) == at("")
+  expect at("").add("t", Record().field("rows", [[no_id()]]), :indexed) == at("")
+}
+
+test "as an item it leaves a gap and uses no index, which an empty item does" {
+  link = at("?t[0]=a")
+  absent = each(Value.record(no_id()), Value.list([:absent]))
+  expect decoded(link.add("t", [absent, Value.text("x")], :indexed)) == "https://h/?t[0]=a&t[1]=x"
+  expect link.add("t", [Value.list([]), Value.text("x")], :indexed) fails :index_in_use("t[0]")
+
+  twice = Record().field("t", [absent]).field("t", ["x"])
+  expect decoded(at("").set("f", twice, :indexed)) == "https://h/?f[t][0]=x"
+}
+
+test "a bad name or the wrong style is refused, even with nothing to write" {
+  link = at("?t=a")
+  expect link.set("t", Record().field("a]", nothing)) fails :invalid_field_name("t")
+  expect link.add("t", [Record().field("", nothing)], :indexed) fails :invalid_field_name("t[0]")
+  expect link.set("", no_id()) fails :empty_name
+
+  style = each(ListStyle.all.filter(style => style != :indexed))
+  expect link.set("t", [nothing, nothing], style) fails :needs_indexed_style("t")
+  expect link.add("t", Record().field("a", [no_id()]), style) fails :needs_indexed_style("t[a]")
+}
