@@ -16,7 +16,7 @@ import ./spec/reader {
   stays_inside,
 }
 import ./spec/spelling {
-  has_free_indexes, inner_key, is_writable, params_for, separator_of, text_of,
+  has_free_indexes, inner_key, is_absent, is_writable, params_for, separator_of, text_of,
 }
 
 // ## Bases
@@ -257,6 +257,14 @@ pub proof fn set_leaves_other_names_alone(link: Link, name: Str, value: Value, s
 pub proof fn set_keeps_the_names_place(link: Link, name: Str, value: Value, style: ListStyle) {
   claim if link.set(name, value, style) returns changed {
     is_in_place(pairs_in(link.text()), pairs_in(changed.text()), name)
+  }
+}
+
+pub proof fn an_absent_value_writes_nothing(link: Link, name: Str, value: Value, style: ListStyle) {
+  require is_absent(value, style)
+  claim if link.add(name, value, style) returns same { same.text() == link.text() }
+  claim if link.set(name, value, style) returns changed {
+    changed.text() == link.without(name).text()
   }
 }
 

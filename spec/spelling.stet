@@ -4,6 +4,18 @@ import ../components/pairs { ListStyle }
 import ../components/value { Value }
 import ./reader { Param, is_for }
 
+// Whether the value is absent, or holds something and all that it holds is absent.
+pub spec fn is_absent(value: Value, style: ListStyle) -> Bool {
+  match value {
+    :absent => true
+    :flag | :text(_) => false
+    :list(items) =>
+      style == :indexed and items.size > 0 and every item in items { is_absent(item, style) }
+    :record(record) =>
+      record.fields.size > 0 and every field in record.fields { is_absent(field.value, style) }
+  }
+}
+
 // The decoded pairs for a value, in order.
 pub spec fn params_for(key: [u8], value: Value, style: ListStyle) -> [Param] {
   match value {

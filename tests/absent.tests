@@ -1,5 +1,6 @@
 // A record or an indexed list that holds only absent values is absent too, and not empty.
 import linkparts { Link, ListStyle, Record, Value }
+import url
 
 fn at(rest: Str) -> Link { Link.parse("https://h/{rest}") }
 
@@ -56,4 +57,20 @@ test "a bad name or the wrong style is refused, even with nothing to write" {
   style = each(ListStyle.all.filter(style => style != :indexed))
   expect link.set("t", [nothing, nothing], style) fails :needs_indexed_style("t")
   expect link.add("t", Record().field("a", [no_id()]), style) fails :needs_indexed_style("t[a]")
+}
+
+// How many texts, flags, empty lists and empty records the caller put in the value.
+fn supplied(value: Value) -> Int {
+  match value {
+    :absent => 0
+    :flag | :text(_) | :list([]) => 1
+    :list(items) => items.sum(item => supplied(item))
+    :record(record) if record.fields.is_empty() => 1
+    :record(record) => record.fields.sum(field => supplied(field.value))
+  }
+}
+
+test "a server finds one pair for each thing that was supplied, and no others" (value: Value) {
+  link = at("").set("v", value, :indexed) catch _ { return }
+  expect url.parse_query(link.text().cut('?').1 else "").size == supplied(value)
 }
