@@ -9,8 +9,6 @@
 - How does an empty list stay distinct from an absent one? No standard says. It's written as its
   bare name (`?tags`), which some servers read as one empty item. So adding an empty list to
   `?tags=a` gives them a second item. It could write nothing when the name is already there.
-- Should a list or a record that holds only absent values be absent too? It's written as an empty
-  one, so a filter with no field set sends `?filter`.
 - Should `add` refuse a list when the name already has one in a joined or a different style? It
   writes `t=a,b&t=c` or `t[]=a&t[0]=b`, of which some servers keep only the last.
 - Should a value's depth be limited? It isn't, and memory grows with its square: 200 MB at 10,000
@@ -30,6 +28,7 @@
 7. A link never names its scheme's default port, and still leads to the port that I gave.
 8. A call that changes one part of a link leaves the other parts alone.
 9. An indexed item never takes an index that's already in use.
+10. A value that holds only absent values writes nothing.
 
 ## Other rules
 - A base needs a scheme and a host. `file:` is refused, since browsers resolve links there by other
@@ -57,4 +56,6 @@
   compare keys after decoding, with `+` as a space.
 - An item that contains its list's separator is refused in the comma, space and pipe styles.
 - An absent item of an indexed list leaves a gap in the indexes, so one at the end leaves no trace.
+  It uses no index, and nor does an item that holds only absent values. An empty item does use one.
+- A bad name, or a list that needs `:indexed`, is refused even if the value would write nothing.
 - A `Problem` repeats no address or value, but does name a slot or a key, and that includes a Map's.

@@ -59,11 +59,16 @@ Brackets, spaces and pipes are shown here as a server sees them, after decoding.
 | `""` | | `t=` |
 | `Value.flag`, an empty list or an empty record | | `t` |
 | An optional that's none, or `Value.absent` | | nothing |
+| A record or a Map whose fields are all absent | | nothing |
+| A list whose items are all absent | `:indexed` | nothing |
 | `["a", "b"]` | `:repeat`, the default | `t=a&t=b` |
 | | `:brackets` | `t[]=a&t[]=b` |
 | | `:indexed` | `t[0]=a&t[1]=b` |
 | | `:comma`, `:space`, `:pipe` | `t=a,b`, `t=a b`, `t=a\|b` |
 | `Record().field("by", Record().field("id", 7))`, or a Map | | `t[by][id]=7` |
+
+A value that writes nothing is *absent*, so `set` removes its name and `add` changes nothing. A list
+with no items or a record with no fields is *empty*, and not absent. Both hold at any depth.
 
 Only `:indexed` can write a list that holds lists, records or absent items. It numbers each list
 from 0 and refuses to use an index twice, so pass all of a name's items in one list.
@@ -103,7 +108,8 @@ table above.
 - The new pairs decode to exactly what the table says, in every style and at any depth. So a list's
   items read back in order, an indexed item is found at its index, and a field by its name.
 - An item that `add` writes with `:indexed` shares its index with nothing else in the query.
-- Only an absent value writes nothing, and that holds for an item or a field too.
+- Only an absent value writes nothing, and that holds for an item or a field too. With one that
+  holds only absent values, `add` leaves the link as it was, and `set` does what `without` does.
 - A value is refused only if its name is empty, a field's name is empty or has a bracket, an item
   has its list's separator, a list needs `:indexed`, or an item's index is in use, at any depth.
   Those are always refused.

@@ -83,7 +83,7 @@ pub fn Link.trailing_slash(take self) -> Link {
 }
 
 // Gives a name its value in the query, in the place of any that it had, or else at the end. An
-// absent value, such as none, removes the name.
+// absent value, such as none or a record whose fields are all none, removes the name.
 pub fn Link.set(take self, name: Str, value: any QueryValue, style: ListStyle = :repeat) -> Link
     fails Problem {
   @query.replace(name, new_pairs([], name, value.query_value(), style))

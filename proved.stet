@@ -266,6 +266,8 @@ pub proof fn an_absent_value_writes_nothing(link: Link, name: Str, value: Value,
   claim if link.set(name, value, style) returns changed {
     changed.text() == link.without(name).text()
   }
+
+  nesting.only_absent_has_no_pair(name, value, style)
 }
 
 // Returns whether `set` and `add` accepted the value.
@@ -300,7 +302,9 @@ pub proof fn without_query_removes_only_the_query(link: Link) {
 // value's parts from that.
 
 pub proof fn only_an_absent_value_has_no_pair(name: Str, value: Value, style: ListStyle) {
-  claim (params_for(name, value, style).size == 0) == (value is :absent)
+  claim (params_for(name, value, style).size == 0) == is_absent(value, style)
+
+  nesting.only_absent_has_no_pair(name, value, style)
 }
 
 pub proof fn a_list_reads_back_in_order(name: Str, items: List<Value>, style: ListStyle) {
@@ -334,7 +338,7 @@ pub proof fn an_added_item_shares_its_index_with_nothing(
   items: List<Value>,
   at: Int,
 ) {
-  require 0 <= at < items.size, items[at] is not :absent
+  require 0 <= at < items.size, not is_absent(items[at], :indexed)
 
   spec key = inner_key(name, signed_decimal(at))
 
@@ -369,9 +373,14 @@ pub proof fn a_field_is_found_by_its_name(
   claim found == named.flat_map(field => params_for(key, field.value, style))
 
   // An empty field never looks like one that's absent or was never added.
-  claim (found.size == 0) == every field in named { field.value is :absent }
+  claim (found.size == 0) == every field in named { is_absent(field.value, style) }
 
   nesting.field_is_found(name, record.fields, style, field_name)
+  prove every field in named {
+    (params_for(key, field.value, style).size == 0) == is_absent(field.value, style)
+  } by {
+    nesting.only_absent_has_no_pair(key, field.value, style)
+  }
 }
 
 // ## Fragments

@@ -1,7 +1,7 @@
 // Keeps the indexed style from using an index twice. Each list is numbered from 0, and a server has
 // one place for each index, so it would drop the earlier item or merge the two.
 import ../proofs/nesting
-import ../spec/spelling { has_free_indexes, item_keys, keys_in_list }
+import ../spec/spelling { has_free_indexes, is_absent, item_keys, keys_in_list }
 import ./problem { Problem }
 import ./query { belongs_to }
 import ./value { Value }
@@ -11,7 +11,7 @@ pub fn check_indexes(earlier: [Text], name: Str, value: Value) fails Problem {
   claim succeeds == has_free_indexes(earlier, name, value)
 
   var keys = List<Text>()
-  add_item_keys(edit keys, name, value)
+  _ = add_item_keys(edit keys, name, value)
   if keys.is_empty() { return }
 
   proof nesting.items_are_under_their_key(name, value)
@@ -22,20 +22,35 @@ pub fn check_indexes(earlier: [Text], name: Str, value: Value) fails Problem {
   }
 }
 
-fn add_item_keys(edit keys: List<Text>, key: Str, value: Value) {
+// Returns whether the value is present. An item that holds only absent values uses no index.
+fn add_item_keys(edit keys: List<Text>, key: Str, value: Value) -> Bool {
   claim keys == old keys + item_keys(key, value)
+  claim result == not is_absent(value, :indexed)
 
   match value {
-    :list(items) => for index, item in items {
-      invariant keys == old keys + keys_in_list(key, items, index)
+    :absent => false
+    :flag | :text(_) => true
+    :list(items) => {
+      var is_present = items.is_empty()
+      for index, item in items {
+        invariant keys == old keys + keys_in_list(key, items, index)
 
-      item_key = "{key}[{index}]"
-      add_item_keys(edit keys, item_key, item)
-      if item is not :absent { keys.push(item_key) }
+        item_key = "{key}[{index}]"
+        if add_item_keys(edit keys, item_key, item) {
+          keys.push(item_key)
+          is_present = true
+        }
+      }
+
+      is_present
     }
-    :record(record) => for field in record.fields {
-      add_item_keys(edit keys, "{key}[{field.name}]", field.value)
+    :record(record) => {
+      var is_present = record.fields.is_empty()
+      for field in record.fields {
+        if add_item_keys(edit keys, "{key}[{field.name}]", field.value) { is_present = true }
+      }
+
+      is_present
     }
-    :absent | :flag | :text(_) => {}
   }
 }

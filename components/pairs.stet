@@ -7,7 +7,7 @@ import ../spec/spelling {
 import ./encoding { kept_in_query }
 import ./problem { Problem }
 import ./query { are_pairs, is_pair }
-import ./value { Field, Value }
+import ./value { Field, Record, Value }
 
 // How a list is written. The brackets, the space and the pipe are percent-encoded.
 pub type ListStyle =
@@ -18,10 +18,10 @@ pub type ListStyle =
   | space     // tag=a b
   | pipe      // tag=a|b
 
-// Whether a reader would find the value in these pairs. Only an absent value has no pairs. Of
-// records and the other list styles, this only says that they stay under their key.
+// Whether a reader would find the value in these pairs. Of an absent value, a record and the other
+// list styles, this only says that they stay under their key, and `params_for` says the rest.
 pub spec fn stand_for(pairs: [[u8]], key: [u8], value: Value, style: ListStyle) -> Bool {
-  are_pairs_for(pairs, key) and (pairs.size == 0) == (value is :absent) and match value {
+  are_pairs_for(pairs, key) and match value {
     :flag => pairs.size == 1 and key_of(pairs[0]) == key and value_of(pairs[0]) is none
     :text(_) => repeat_key(pairs, key, [value])
     :list(items) if items.size > 0 and style == :repeat => repeat_key(pairs, key, items)
@@ -46,16 +46,14 @@ pub fn pairs_of(key: Str, value: Value, style: ListStyle) -> List<Text> fails Pr
 
   if key.is_empty() { fail :empty_name }
 
-  pairs: List<Text> = match value {
-    :absent => return []
-    :flag => []
+  match value {
+    :absent => []
+    // A bare key keeps a value that has nothing in it apart from one that's absent.
+    :flag | :list([]) | :record(Record { fields: [] }) => [encode(key)]
     :text(text) => [pair(key, text)]
     :list(items) => list_pairs(key, items, style)
     :record(record) => field_pairs(key, record.fields, style)
   }
-
-  // A bare key keeps a value that has nothing in it apart from one that's absent.
-  if pairs.is_empty() { [encode(key)] } else { pairs }
 }
 
 fn field_pairs(key: Str, fields: [Field], style: ListStyle) -> List<Text> fails Problem {

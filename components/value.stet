@@ -1,7 +1,9 @@
 // The values that a query can hold, and the types that convert to them.
 import type_parts { Array, Optional, Slice }
 
-// `absent` writes nothing, `flag` writes a bare `name`, and an empty text writes `name=`.
+// `absent` writes nothing, `flag` writes a bare `name`, and an empty text writes `name=`. A
+// record or an indexed list that holds only absent values is absent too, but one that holds nothing
+// is empty, and writes a bare `name`.
 pub type Value = absent | flag | text(Text) | list(List<Value>) | record(Record)
 
 // Named values in order, which a query writes as `name[field]=value`.

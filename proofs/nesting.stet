@@ -3,7 +3,45 @@ import ../components/pairs { ListStyle }
 import ../components/value { Field, Value }
 import ../spec/reader { is_under, params_of, params_under }
 import ../spec/spelling {
-  has_free_indexes, indexed_params, inner_key, item_keys, keys_in_list, params_for,
+  has_free_indexes, indexed_params, inner_key, is_absent, item_keys, keys_in_list, params_for,
+}
+
+pub proof fn only_absent_has_no_pair(key: [u8], value: Value, style: ListStyle) {
+  claim (params_for(key, value, style).size == 0) == is_absent(value, style)
+
+  if value is :list(items) and style == :indexed {
+    prove every at, item in items {
+      (params_for(inner_key(key, signed_decimal(at)), item, :indexed).size == 0)
+        == is_absent(item, :indexed)
+    } by {
+      only_absent_has_no_pair(inner_key(key, signed_decimal(at)), item, :indexed)
+    }
+
+    absent_items_have_no_pair(key, items, items.size)
+  }
+
+  if value is :record(record) {
+    prove every field in record.fields {
+      (params_for(inner_key(key, field.name), field.value, style).size == 0)
+        == is_absent(field.value, style)
+    } by {
+      only_absent_has_no_pair(inner_key(key, field.name), field.value, style)
+    }
+  }
+}
+
+proof fn absent_items_have_no_pair(key: [u8], items: [Value], count: Int) {
+  require 0 <= count <= items.size
+  require every at, item in items {
+    (params_for(inner_key(key, signed_decimal(at)), item, :indexed).size == 0)
+      == is_absent(item, :indexed)
+  }
+
+  decreases count
+  claim (indexed_params(key, items, count).size == 0)
+    == every at in 0..count { is_absent(items[at], :indexed) }
+
+  if count > 0 { absent_items_have_no_pair(key, items, count - 1) }
 }
 
 proof fn stay_under_their_key(key: [u8], value: Value, style: ListStyle) {
@@ -99,7 +137,7 @@ pub proof fn items_are_under_their_key(key: [u8], value: Value) {
 }
 
 proof fn item_has_a_key(key: [u8], items: [Value], count: Int, at: Int) {
-  require 0 <= at < count <= items.size, items[at] is not :absent
+  require 0 <= at < count <= items.size, not is_absent(items[at], :indexed)
   decreases count
   claim keys_in_list(key, items, count).has(inner_key(key, signed_decimal(at)))
 
@@ -113,7 +151,7 @@ pub proof fn free_item_is_found(
   items: List<Value>,
   at: Int,
 ) {
-  require 0 <= at < items.size, items[at] is not :absent
+  require 0 <= at < items.size, not is_absent(items[at], :indexed)
   require has_free_indexes(earlier, key, :list(items))
   require params_of(added) == params_for(key, :list(items), :indexed)
 

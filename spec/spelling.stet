@@ -1,7 +1,7 @@
 // What a server should find in a query for each value, written from the table in README.md. The
 // claims use these definitions, and the code doesn't.
 import ../components/pairs { ListStyle }
-import ../components/value { Value }
+import ../components/value { Record, Value }
 import ./reader { Param, is_for }
 
 // Whether the value is absent, or holds something and all that it holds is absent.
@@ -9,30 +9,29 @@ pub spec fn is_absent(value: Value, style: ListStyle) -> Bool {
   match value {
     :absent => true
     :flag | :text(_) => false
-    :list(items) =>
-      style == :indexed and items.size > 0 and every item in items { is_absent(item, style) }
-    :record(record) =>
-      record.fields.size > 0 and every field in record.fields { is_absent(field.value, style) }
+    :list(items) => style == :indexed
+      and items.size > 0
+      and every item in items { is_absent(item, style) }
+    :record(record) => record.fields.size > 0
+      and every field in record.fields { is_absent(field.value, style) }
   }
 }
 
+pub spec fn is_empty(value: Value) -> Bool { value is :list([]) | :record(Record { fields: [] }) }
+
 // The decoded pairs for a value, in order.
 pub spec fn params_for(key: [u8], value: Value, style: ListStyle) -> [Param] {
+  if is_empty(value) { return [Param { key, value: none }] }
+
   match value {
     :absent => []
     :flag => [Param { key, value: none }]
     :text(text) => [Param { key, value: some(text.bytes) }]
-    :list(items) if style == :indexed => or_bare(key, indexed_params(key, items, items.size))
-    :list(items) => or_bare(key, flat_params(key, items.map(item => text_of(item)), style))
-    :record(record) => or_bare(
-      key,
-      record.fields.flat_map(field => params_for(inner_key(key, field.name), field.value, style)),
-    )
+    :list(items) if style == :indexed => indexed_params(key, items, items.size)
+    :list(items) => flat_params(key, items.map(item => text_of(item)), style)
+    :record(record) =>
+      record.fields.flat_map(field => params_for(inner_key(key, field.name), field.value, style))
   }
-}
-
-pub spec fn or_bare(key: [u8], params: [Param]) -> [Param] {
-  if params.size == 0 { [Param { key, value: none }] } else { params }
 }
 
 pub spec fn inner_key(key: [u8], name: [u8]) -> [u8] { key + "[" + name + "]" }
@@ -108,7 +107,7 @@ pub spec fn keys_in_list(key: [u8], items: [Value], count: Int) -> [[u8]] {
   item = items[count - 1]
   keys_in_list(key, items, count - 1)
     + item_keys(own, item)
-    + if item is :absent { [] } else { [own] }
+    + if is_absent(item, :indexed) { [] } else { [own] }
 }
 
 // Whether each of the value's items would have its key to itself, after the earlier pairs.

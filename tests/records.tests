@@ -41,7 +41,7 @@ test "empty and absent fields stay apart, and so do empty and absent records" {
   fields = Record().field("a", "").field("b", Value.absent).field("c", Record())
   expect query_of(at("").set("f", fields)) == "f[a]=&f[c]"
   expect at("").set("f", Record()) == at("?f")
-  expect at("").set("f", Record().field("a", Value.absent)) == at("?f")
+  expect at("").set("f", Record().field("a", Value.absent)) == at("")
 }
 
 test "set replaces a whole record, or one field of it" {
@@ -73,13 +73,24 @@ test "a program's own type can go in a query, and in an indexed list" {
   expect at("").set("r", ranges, :brackets) fails :needs_indexed_style("r")
 }
 
+fn holds_only_absent(value: Value) -> Bool {
+  parts: List<Value> = match value {
+    :absent => return true
+    :flag | :text(_) => return false
+    :list(items) => items
+    :record(record) => record.fields.map(field => field.value)
+  }
+
+  not parts.is_empty() and parts.all(part => holds_only_absent(part))
+}
+
 test "any value that's set can be removed again, and only an absent one leaves no trace" (
   value: Value,
   style: ListStyle,
 ) {
   base = at("?a=1&vv=2")
   link = base.set("v", value, style) catch _ { return }
-  expect (link == base) == (value is :absent)
+  expect (link == base) == holds_only_absent(value)
   expect link.without("v") == base
   expect link.set("v", value, style) == link
 }
