@@ -1,0 +1,52 @@
+// An empty list or record is a bare key. Beside the key's other pairs, a server would read that as
+// one more item, so `add` leaves it out there.
+import linkparts { Link, ListStyle, Record, Value }
+
+fn at(rest: Str) -> Link { Link.parse("https://h/{rest}") }
+
+// Decodes the link, so that its brackets are easy to read.
+fn decoded(link: Link) -> Text? { link.text().percent_decode() }
+
+const no_tags: List<Text> = []
+
+test "adding an empty value to a name that's in the query changes nothing" {
+  address = "https://h/" + each("?t=a", "?t[0]=a", "?%74=a&", "?t")
+  empty = each(Value.list([]), Value.record(Record()))
+  expect Link.parse(address).add("t", empty, each(ListStyle.all)).text() == address
+}
+
+test "a new name, a flag and set still write the bare name" {
+  expect at("?tt=a").add("t", no_tags) == at("?tt=a&t")
+  expect at("?t=a").add("t", Value.flag) == at("?t=a&t")
+  expect at("?t=a").set("t", no_tags) == at("?t")
+  expect decoded(at("?f[t]=a").set("f", Record().field("t", no_tags))) == "https://h/?f[t]"
+}
+
+test "an empty field is left out only if its own key is in the query" {
+  style = each(ListStyle.all)
+  link = at("?f[t]=a")
+  filter = Record().field("t", no_tags)
+  expect link.add("f", filter, style) == link
+  expect link.add("f[t]", no_tags, style) == link
+  expect decoded(link.add("f", filter.field("u", no_tags), style)) == "https://h/?f[t]=a&f[u]"
+  expect decoded(at("?f=a").add("f", filter, style)) == "https://h/?f=a&f[t]"
+  expect at("?f[g][t][]=a").add("f", Record().field("g", filter), style) == at("?f[g][t][]=a")
+}
+
+test "only the pairs from before the call count" {
+  twice = Record().field("t", "a").field("t", no_tags)
+  expect decoded(at("").add("f", twice)) == "https://h/?f[t]=a&f[t]"
+}
+
+test "a bare name may be a flag, so a later add keeps it" {
+  expect at("").add("t", no_tags).add("t", ["a"]) == at("?t&t=a")
+}
+
+test "an empty item still needs a free index" {
+  expect at("?t[0]=a").add("t", [no_tags], :indexed) fails :index_in_use("t[0]")
+  expect at("?t[0][u]=a").add("t", [Record().field("u", no_tags)], :indexed) fails :index_in_use(
+    "t[0]"
+  )
+
+  expect decoded(at("?t=a").add("t", [no_tags], :indexed)) == "https://h/?t=a&t[0]"
+}
