@@ -11,12 +11,12 @@ import ./proofs/nesting
 import ./proofs/shortness
 import ./proofs/splitting
 import ./spec/reader {
-  Components, decoded, follow, implied_port, is_dot_segment, marked, other_pairs, pairs_for,
+  Components, decoded, follow, has_pair_for, implied_port, is_dot_segment, marked, other_pairs, pairs_for,
   pairs_in, params_of, params_under, port_of, port_reached, resolve, segments_of, split,
   stays_inside,
 }
 import ./spec/spelling {
-  has_free_indexes, inner_key, is_absent, is_writable, params_for, separator_of, text_of,
+  has_free_indexes, inner_key, is_absent, is_empty, is_writable, params_for, separator_of, text_of,
 }
 
 // ## Bases
@@ -265,6 +265,29 @@ pub proof fn an_absent_value_writes_nothing(link: Link, name: Str, value: Value,
   claim if link.add(name, value, style) returns same { same.text() == link.text() }
   claim if link.set(name, value, style) returns changed {
     changed.text() == link.without(name).text()
+  }
+
+  nesting.only_absent_has_no_pair(name, value, style)
+}
+
+pub proof fn an_empty_value_invents_no_item(link: Link, name: Str, value: Value, style: ListStyle) {
+  require is_empty(value)
+  claim if link.text() returns before
+      and has_pair_for(pairs_in(before), name)
+      and link.add(name, value, style) returns same {
+    same.text() == before
+  }
+}
+
+// That includes an empty value, and one that holds only empty values.
+pub proof fn a_value_never_looks_absent(link: Link, name: Str, value: Value, style: ListStyle) {
+  require not is_absent(value, style)
+  claim if link.add(name, value, style) returns changed {
+    has_pair_for(pairs_in(changed.text()), name)
+  }
+
+  claim if link.set(name, value, style) returns changed {
+    has_pair_for(pairs_in(changed.text()), name)
   }
 
   nesting.only_absent_has_no_pair(name, value, style)

@@ -191,6 +191,10 @@ pub spec fn pairs_for(pairs: [[u8]], name: [u8]) -> [[u8]] {
   pairs.filter(pair => is_for(pair, name))
 }
 
+pub spec fn has_pair_for(pairs: [[u8]], name: [u8]) -> Bool {
+  any pair in pairs { is_for(pair, name) }
+}
+
 // Where the name's first pair is, or the end if it has none.
 pub spec fn place_of(pairs: [[u8]], name: [u8]) -> Int {
   pairs.find_where(pair => is_for(pair, name)) else pairs.size
