@@ -7,8 +7,7 @@
   decodes a path and then parses it again as a URL would climb on the first two, and would take the
   last two for the folder itself. Refusing them would also refuse real names, such as a tag `/`.
 - How does an empty list stay distinct from an absent one? No standard says. It's written as its
-  bare name (`?tags`), which some servers read as one empty item. So adding an empty list to
-  `?tags=a` gives them a second item. It could write nothing when the name is already there.
+  bare name (`?tags`), which some servers read as one empty item.
 - Should `add` refuse a list when the name already has one in a joined or a different style? It
   writes `t=a,b&t=c` or `t[]=a&t[0]=b`, of which some servers keep only the last.
 - Should a value's depth be limited? It isn't, and memory grows with its square: 200 MB at 10,000
@@ -23,12 +22,14 @@
 2. A relative link, followed from the page that it was made for, leads to exactly its target.
 3. No shorter link would lead there.
 4. Repeated query keys keep their order, and setting one key leaves the others alone.
-5. An empty value never looks like an absent one.
+5. An empty value never looks like an absent one: after I set or add one, the query has a pair
+   under its key.
 6. What I put in a segment, a query or a fragment is what the other side decodes.
 7. A link never names its scheme's default port, and still leads to the port that I gave.
 8. A call that changes one part of a link leaves the other parts alone.
 9. An indexed item never takes an index that's already in use.
 10. A value that holds only absent values writes nothing.
+11. Adding an empty list to a name that's already in the query leaves the link as it was.
 
 ## Other rules
 - A base needs a scheme and a host. `file:` is refused, since browsers resolve links there by other
@@ -54,6 +55,8 @@
 - A query name can't be empty. A field's name can't be empty or have a bracket.
 - `set` and `without` also remove a name's items and fields, such as `page[size]` for `page`. They
   compare keys after decoding, with `+` as a space.
+- `add` looks for an empty value's key in that same way, among the pairs from before the call. So a
+  record that has the field `t` twice, as `"a"` and as an empty list, writes `f[t]=a&f[t]`.
 - An item that contains its list's separator is refused in the comma, space and pipe styles.
 - An absent item of an indexed list leaves a gap in the indexes, so one at the end leaves no trace.
   It uses no index, and nor does an item that holds only absent values. An empty item does use one.

@@ -70,6 +70,10 @@ Brackets, spaces and pipes are shown here as a server sees them, after decoding.
 A value that writes nothing is *absent*, so `set` removes its name and `add` changes nothing. A list
 with no items or a record with no fields is *empty*, and not absent. Both hold at any depth.
 
+`add` writes nothing for an empty value, at any depth, if the query already had a pair under its
+key, such as `t=a`, `t[0]=a` or `t` for the key `t`. But a bare name that's already in a query may be
+a flag, so a later `add` keeps it: adding an empty list and then `"a"` gives `t&t=a`.
+
 Only `:indexed` can write a list that holds lists, records or absent items. It numbers each list
 from 0 and refuses to use an index twice, so pass all of a name's items in one list.
 
@@ -105,11 +109,14 @@ table above.
 - `add` keeps the query's pairs in order, and puts the new ones after them. `set` and `without`
   keep other names' pairs, byte for byte and in order, and leave none of the name's old ones. `set`
   puts the new ones where the name's first was.
-- The new pairs decode to exactly what the table says, in every style and at any depth. So a list's
-  items read back in order, an indexed item is found at its index, and a field by its name.
+- The new pairs decode to exactly what the table says, in every style and at any depth, less the
+  empty values that `add` leaves out. So a list's items read back in order, an indexed item is found
+  at its index, and a field by its name.
 - An item that `add` writes with `:indexed` shares its index with nothing else in the query.
-- Only an absent value writes nothing, and that holds for an item or a field too. With one that
-  holds only absent values, `add` leaves the link as it was, and `set` does what `without` does.
+- Adding an empty list or record to a name that's in the query leaves the link as it was.
+- An absent value writes nothing, and that includes one that holds only absent values: `add` leaves
+  the link as it was, and `set` does what `without` does. Any other value, even an empty one, leaves
+  the query with a pair under its key. An item or a field is written by the same rule.
 - A value is refused only if its name is empty, a field's name is empty or has a bracket, an item
   has its list's separator, a list needs `:indexed`, or an item's index is in use, at any depth.
   Those are always refused.
@@ -145,6 +152,7 @@ No index in the package is ever out of range.
 ## Large inputs
 
 - `set` reads the whole query, and so does `add` of an indexed list, so 10,000 such calls take about
-  a second. For more values than that, use a plain `add` or one list.
+  a second. For more values than that, use a plain `add` or one list. `add` also searches the query
+  once for each empty list or record that it's given, even as a field, at about the same cost.
 - Writing a value takes memory by the square of its depth, about 200 MB at 10,000 levels, and it
   recurses. Limit the depth of a value that's made from outside data.

@@ -90,7 +90,8 @@ pub fn Link.set(take self, name: Str, value: any QueryValue, style: ListStyle = 
   self
 }
 
-// Adds a value at the end of the query, and keeps those that the name already has.
+// Adds a value at the end of the query, and keeps those that the name already has. An empty
+// list or record, at any depth, adds nothing if the query already has a pair under its key.
 //
 // An indexed list is numbered from 0, so this fails if the query already has one of its indexes.
 pub fn Link.add(take self, name: Str, value: any QueryValue, style: ListStyle = :repeat) -> Link
@@ -103,13 +104,16 @@ pub fn Link.add(take self, name: Str, value: any QueryValue, style: ListStyle = 
 fn new_pairs(earlier: [Text], name: Str, value: Value, style: ListStyle) -> List<Text>
     fails Problem {
   claim if succeeds { pairs.stand_for(result, name, value, style) }
-  claim if succeeds { params_of(result) == params_for(name, value, style) }
+  claim if succeeds {
+    params_of(result) == params_for(name, value, style, without_blanks(earlier))
+  }
+
   claim succeeds
     == (name != ""
       and is_writable(value, style)
       and (style != :indexed or has_free_indexes(without_blanks(earlier), name, value)))
 
-  written = pairs.pairs_of(name, value, style)
+  written = pairs.pairs_of(name, value, style, earlier)
   if style == :indexed { check_indexes(earlier, name, value) }
   written
 }
@@ -193,3 +197,6 @@ internal spec fn Link.components(self) -> Components {
     fragment: if @anchor is some(anchor) { some(anchor.bytes) } else { none },
   }
 }
+
+// The pairs that a reader should find in its query.
+internal spec fn Link.query_pairs(self) -> [[u8]] { without_blanks(@query.pairs) }

@@ -11,8 +11,8 @@ import ./proofs/nesting
 import ./proofs/shortness
 import ./proofs/splitting
 import ./spec/reader {
-  Components, decoded, follow, has_pair_for, implied_port, is_dot_segment, marked, other_pairs, pairs_for,
-  pairs_in, params_of, params_under, port_of, port_reached, resolve, segments_of, split,
+  Components, decoded, follow, has_pair_for, implied_port, is_dot_segment, marked, other_pairs,
+  pairs_for, pairs_in, params_of, params_under, port_of, port_reached, resolve, segments_of, split,
   stays_inside,
 }
 import ./spec/spelling {
@@ -241,7 +241,22 @@ pub proof fn add_keeps_every_pair_in_order(link: Link, name: Str, value: Value, 
     differs_only_in_query(link.text(), changed.text())
       and before.is_prefix_of(pairs_in(changed.text()))
       and stand_for(pairs_in(changed.text())[before.size..], name, value, style)
-      and params_of(pairs_in(changed.text())[before.size..]) == params_for(name, value, style)
+      and params_of(pairs_in(changed.text())[before.size..])
+        == params_for(name, value, style, before)
+  }
+
+  prove if link.text() returns _ { before == link.query_pairs() }
+  prove if link.text() returns _ {
+    params_for(name, value, style, before) == params_for(name, value, style, link.query_pairs())
+  }
+
+  if link.text() returns _
+      and link.add(name, value, style) returns changed
+      and changed.text() returns after {
+    prove before.is_prefix_of(pairs_in(after))
+    prove params_of(changed.query_pairs()[link.query_pairs().size..])
+      == params_for(name, value, style, link.query_pairs())
+    prove params_of(pairs_in(after)[before.size..]) == params_for(name, value, style, before)
   }
 }
 
@@ -250,7 +265,7 @@ pub proof fn set_leaves_other_names_alone(link: Link, name: Str, value: Value, s
     differs_only_in_query(link.text(), changed.text())
       and other_pairs(pairs_in(changed.text()), name) == other_pairs(pairs_in(link.text()), name)
       and stand_for(pairs_for(pairs_in(changed.text()), name), name, value, style)
-      and params_of(pairs_for(pairs_in(changed.text()), name)) == params_for(name, value, style)
+      and params_of(pairs_for(pairs_in(changed.text()), name)) == params_for(name, value, style, [])
   }
 }
 
@@ -267,7 +282,8 @@ pub proof fn an_absent_value_writes_nothing(link: Link, name: Str, value: Value,
     changed.text() == link.without(name).text()
   }
 
-  nesting.only_absent_has_no_pair(name, value, style)
+  nesting.only_absent_has_no_pair(name, value, style, [])
+  nesting.only_absent_has_no_pair(name, value, style, pairs_in(link.text()))
 }
 
 pub proof fn an_empty_value_invents_no_item(link: Link, name: Str, value: Value, style: ListStyle) {
@@ -290,7 +306,8 @@ pub proof fn a_value_never_looks_absent(link: Link, name: Str, value: Value, sty
     has_pair_for(pairs_in(changed.text()), name)
   }
 
-  nesting.only_absent_has_no_pair(name, value, style)
+  nesting.only_absent_has_no_pair(name, value, style, [])
+  nesting.only_absent_has_no_pair(name, value, style, pairs_in(link.text()))
 }
 
 // Returns whether `set` and `add` accepted the value.
@@ -322,18 +339,29 @@ pub proof fn without_query_removes_only_the_query(link: Link) {
 
 // ## Lists and records
 // The laws above say that a server finds what `params_for` gives. These say that it can tell the
-// value's parts from that.
+// value's parts from that, whatever pairs the query had earlier.
 
-pub proof fn only_an_absent_value_has_no_pair(name: Str, value: Value, style: ListStyle) {
-  claim (params_for(name, value, style).size == 0) == is_absent(value, style)
+pub proof fn only_an_absent_value_has_no_pair(
+  name: Str,
+  value: Value,
+  style: ListStyle,
+  earlier: [[u8]],
+) {
+  require not has_pair_for(earlier, name)
+  claim (params_for(name, value, style, earlier).size == 0) == is_absent(value, style)
 
-  nesting.only_absent_has_no_pair(name, value, style)
+  nesting.only_absent_has_no_pair(name, value, style, earlier)
 }
 
-pub proof fn a_list_reads_back_in_order(name: Str, items: List<Value>, style: ListStyle) {
+pub proof fn a_list_reads_back_in_order(
+  name: Str,
+  items: List<Value>,
+  style: ListStyle,
+  earlier: [[u8]],
+) {
   require style != :indexed, items.size > 0, is_writable(:list(items), style)
 
-  spec params = params_for(name, :list(items), style)
+  spec params = params_for(name, :list(items), style, earlier)
   spec texts = items.map(item => text_of(item))
 
   claim if separator_of(style) is some(separator) {
@@ -343,13 +371,18 @@ pub proof fn a_list_reads_back_in_order(name: Str, items: List<Value>, style: Li
   }
 }
 
-pub proof fn an_item_is_found_at_its_index(name: Str, items: List<Value>, at: Int) {
+pub proof fn an_item_is_found_at_its_index(
+  name: Str,
+  items: List<Value>,
+  at: Int,
+  earlier: [[u8]],
+) {
   require 0 <= at < items.size
 
   spec key = inner_key(name, signed_decimal(at))
 
-  claim params_under(params_for(name, :list(items), :indexed), key)
-    == params_for(key, items[at], :indexed)
+  claim params_under(params_for(name, :list(items), :indexed, earlier), key)
+    == params_for(key, items[at], :indexed, [])
 
   nesting.item_is_found(name, items, items.size, at)
 }
@@ -369,7 +402,7 @@ pub proof fn an_added_item_shares_its_index_with_nothing(
       and link.add(name, Value.list(items), :indexed) returns changed
       and changed.text() returns after {
     params_under(params_of(pairs_in(before)), key).size == 0
-      and params_under(params_of(pairs_in(after)), key) == params_for(key, items[at], :indexed)
+      and params_under(params_of(pairs_in(after)), key) == params_for(key, items[at], :indexed, [])
   }
 
   if link.text() returns before
@@ -386,23 +419,32 @@ pub proof fn a_field_is_found_by_its_name(
   record: Record,
   style: ListStyle,
   field_name: Str,
+  earlier: [[u8]],
 ) {
   require is_writable(:record(record), style), not field_name.has(']')
 
   spec key = inner_key(name, field_name)
   spec named = record.fields.filter(field => field.name == field_name)
-  spec found = params_under(params_for(name, :record(record), style), key)
+  spec found = params_under(params_for(name, :record(record), style, earlier), key)
 
-  claim found == named.flat_map(field => params_for(key, field.value, style))
+  claim found == named.flat_map(field => params_for(key, field.value, style, earlier))
 
   // An empty field never looks like one that's absent or was never added.
-  claim (found.size == 0) == every field in named { is_absent(field.value, style) }
+  claim if not has_pair_for(earlier, key) {
+    (found.size == 0) == every field in named { is_absent(field.value, style) }
+  }
 
-  nesting.field_is_found(name, record.fields, style, field_name)
-  prove every field in named {
-    (params_for(key, field.value, style).size == 0) == is_absent(field.value, style)
+  nesting.field_is_found(name, record.fields, style, field_name, earlier)
+  prove if not has_pair_for(earlier, key) {
+    every field in named {
+      (params_for(key, field.value, style, earlier).size == 0) == is_absent(field.value, style)
+    }
   } by {
-    nesting.only_absent_has_no_pair(key, field.value, style)
+    prove every field in named {
+      (params_for(key, field.value, style, earlier).size == 0) == is_absent(field.value, style)
+    } by {
+      nesting.only_absent_has_no_pair(key, field.value, style, earlier)
+    }
   }
 }
 

@@ -1,12 +1,12 @@
 // Writes a named value as the percent-encoded pairs of a query.
 import ../proofs/escapes
-import ../spec/reader { form_decoded, is_for, key_of, params_of, value_of }
+import ../spec/reader { form_decoded, is_for, key_of, params_of, value_of, without_blanks }
 import ../spec/spelling {
   flat_params, indexed_params, inner_key, is_field_name, is_writable, params_for, text_of,
 }
 import ./encoding { kept_in_query }
 import ./problem { Problem }
-import ./query { are_pairs, is_pair }
+import ./query { are_pairs, belongs_to, is_pair }
 import ./value { Field, Record, Value }
 
 // How a list is written. The brackets, the space and the pipe are percent-encoded.
@@ -18,8 +18,9 @@ pub type ListStyle =
   | space     // tag=a b
   | pipe      // tag=a|b
 
-// Whether a reader would find the value in these pairs. Of an absent value, a record and the other
-// list styles, this only says that they stay under their key, and `params_for` says the rest.
+// Whether a reader would find the value in these pairs. Of an absent or empty value, a record and
+// the other list styles, this only says that they stay under their key, and `params_for` says
+// the rest.
 pub spec fn stand_for(pairs: [[u8]], key: [u8], value: Value, style: ListStyle) -> Bool {
   are_pairs_for(pairs, key) and match value {
     :flag => pairs.size == 1 and key_of(pairs[0]) == key and value_of(pairs[0]) is none
@@ -39,28 +40,43 @@ spec fn repeat_key(pairs: [[u8]], key: [u8], items: [Value]) -> Bool {
   }
 }
 
-pub fn pairs_of(key: Str, value: Value, style: ListStyle) -> List<Text> fails Problem {
+// `earlier` has the pairs that the query keeps.
+pub fn pairs_of(key: Str, value: Value, style: ListStyle, earlier: [Text]) -> List<Text>
+    fails Problem {
   claim if succeeds { stand_for(result, key, value, style) }
-  claim if succeeds { params_of(result) == params_for(key, value, style) }
+  claim if succeeds {
+    params_of(result) == params_for(key, value, style, without_blanks(earlier))
+  }
+
   claim succeeds == (key != "" and is_writable(value, style))
 
   if key.is_empty() { fail :empty_name }
 
   match value {
     :absent => []
-    // A bare key keeps a value that has nothing in it apart from one that's absent.
-    :flag | :list([]) | :record(Record { fields: [] }) => [encode(key)]
+    :flag => [encode(key)]
+    // A bare key keeps an empty value apart from one that's absent. But beside the key's other
+    // pairs, a server would read it as one more item.
+    :list([]) | :record(Record { fields: [] }) => if earlier.any(
+      written => belongs_to(written, key)
+    ) {
+      []
+    } else {
+      [encode(key)]
+    }
     :text(text) => [pair(key, text)]
     :list(items) => list_pairs(key, items, style)
-    :record(record) => field_pairs(key, record.fields, style)
+    :record(record) => field_pairs(key, record.fields, style, earlier)
   }
 }
 
-fn field_pairs(key: Str, fields: [Field], style: ListStyle) -> List<Text> fails Problem {
+fn field_pairs(key: Str, fields: [Field], style: ListStyle, earlier: [Text]) -> List<Text>
+    fails Problem {
   claim if succeeds { are_pairs_for(result, key) }
   claim if succeeds {
-    params_of(result)
-      == fields.flat_map(field => params_for(inner_key(key, field.name), field.value, style))
+    params_of(result) == fields.flat_map(
+      field => params_for(inner_key(key, field.name), field.value, style, without_blanks(earlier))
+    )
   }
 
   claim succeeds == every field in fields {
@@ -74,7 +90,7 @@ fn field_pairs(key: Str, fields: [Field], style: ListStyle) -> List<Text> fails 
       fail :invalid_field_name(key)
     }
 
-    pairs.append(pairs_of("{key}[{field.name}]", field.value, style))
+    pairs.append(pairs_of("{key}[{field.name}]", field.value, style, earlier))
   }
 
   pairs
@@ -103,14 +119,15 @@ fn list_pairs(key: Str, items: [Value], style: ListStyle) -> List<Text> fails Pr
   }
 }
 
-// An absent item leaves a gap in the indexes, so the others keep their positions.
+// An absent item leaves a gap in the indexes, so the others keep their positions. No earlier pair
+// matters to an item, since `check_indexes` refuses one whose key is in the query.
 fn indexed_pairs(key: Str, items: [Value]) -> List<Text> fails Problem {
   claim if succeeds { are_pairs_for(result, key) }
   claim if succeeds { params_of(result) == indexed_params(key, items, items.size) }
   claim succeeds == every item in items { is_writable(item, :indexed) }
 
   var pairs = List<Text>()
-  for index, item in items { pairs.append(pairs_of("{key}[{index}]", item, :indexed)) }
+  for index, item in items { pairs.append(pairs_of("{key}[{index}]", item, :indexed, [])) }
   pairs
 }
 

@@ -1,20 +1,23 @@
 // Lemmas about the keys of a nested value's pairs.
 import ../components/pairs { ListStyle }
 import ../components/value { Field, Value }
-import ../spec/reader { is_under, params_of, params_under }
+import ../spec/reader { has_pair_for, is_under, params_of, params_under }
 import ../spec/spelling {
   has_free_indexes, indexed_params, inner_key, is_absent, item_keys, keys_in_list, params_for,
 }
 
-pub proof fn only_absent_has_no_pair(key: [u8], value: Value, style: ListStyle) {
-  claim (params_for(key, value, style).size == 0) == is_absent(value, style)
+pub proof fn only_absent_has_no_pair(key: [u8], value: Value, style: ListStyle, earlier: [[u8]]) {
+  claim if is_absent(value, style) { params_for(key, value, style, earlier).size == 0 }
+  claim if params_for(key, value, style, earlier).size == 0 {
+    is_absent(value, style) or has_pair_for(earlier, key)
+  }
 
   if value is :list(items) and style == :indexed {
     prove every at, item in items {
-      (params_for(inner_key(key, signed_decimal(at)), item, :indexed).size == 0)
+      (params_for(inner_key(key, signed_decimal(at)), item, :indexed, []).size == 0)
         == is_absent(item, :indexed)
     } by {
-      only_absent_has_no_pair(inner_key(key, signed_decimal(at)), item, :indexed)
+      only_absent_has_no_pair(inner_key(key, signed_decimal(at)), item, :indexed, [])
     }
 
     absent_items_have_no_pair(key, items, items.size)
@@ -22,10 +25,13 @@ pub proof fn only_absent_has_no_pair(key: [u8], value: Value, style: ListStyle) 
 
   if value is :record(record) {
     prove every field in record.fields {
-      (params_for(inner_key(key, field.name), field.value, style).size == 0)
-        == is_absent(field.value, style)
+      if params_for(inner_key(key, field.name), field.value, style, earlier).size == 0 {
+        is_absent(field.value, style) or has_pair_for(earlier, key)
+      } else {
+        not is_absent(field.value, style)
+      }
     } by {
-      only_absent_has_no_pair(inner_key(key, field.name), field.value, style)
+      only_absent_has_no_pair(inner_key(key, field.name), field.value, style, earlier)
     }
   }
 }
@@ -33,7 +39,7 @@ pub proof fn only_absent_has_no_pair(key: [u8], value: Value, style: ListStyle) 
 proof fn absent_items_have_no_pair(key: [u8], items: [Value], count: Int) {
   require 0 <= count <= items.size
   require every at, item in items {
-    (params_for(inner_key(key, signed_decimal(at)), item, :indexed).size == 0)
+    (params_for(inner_key(key, signed_decimal(at)), item, :indexed, []).size == 0)
       == is_absent(item, :indexed)
   }
 
@@ -44,39 +50,46 @@ proof fn absent_items_have_no_pair(key: [u8], items: [Value], count: Int) {
   if count > 0 { absent_items_have_no_pair(key, items, count - 1) }
 }
 
-proof fn stay_under_their_key(key: [u8], value: Value, style: ListStyle) {
-  claim every param in params_for(key, value, style) { is_under(param.key, key) }
+proof fn stay_under_their_key(key: [u8], value: Value, style: ListStyle, earlier: [[u8]]) {
+  claim every param in params_for(key, value, style, earlier) { is_under(param.key, key) }
 
   if value is :list(items) {
     prove every at, item in items {
-      every param in params_for(inner_key(key, signed_decimal(at)), item, :indexed) {
+      every param in params_for(inner_key(key, signed_decimal(at)), item, :indexed, []) {
         is_under(param.key, key)
       }
     } by {
-      stay_under_their_key(inner_key(key, signed_decimal(at)), item, :indexed)
+      stay_under_their_key(inner_key(key, signed_decimal(at)), item, :indexed, [])
     }
   }
 
   if value is :record(record) {
     prove every field in record.fields {
-      every param in params_for(inner_key(key, field.name), field.value, style) {
+      every param in params_for(inner_key(key, field.name), field.value, style, earlier) {
         is_under(param.key, key)
       }
     } by {
-      stay_under_their_key(inner_key(key, field.name), field.value, style)
+      stay_under_their_key(inner_key(key, field.name), field.value, style, earlier)
     }
   }
 }
 
 // A part's pairs are all found under its own name, and none of them under another.
-proof fn part_is_found(key: [u8], name: [u8], value: Value, style: ListStyle, sought: [u8]) {
+proof fn part_is_found(
+  key: [u8],
+  name: [u8],
+  value: Value,
+  style: ListStyle,
+  sought: [u8],
+  earlier: [[u8]],
+) {
   require not name.has(']'), not sought.has(']')
 
-  spec params = params_for(inner_key(key, name), value, style)
+  spec params = params_for(inner_key(key, name), value, style, earlier)
 
   claim params_under(params, inner_key(key, sought)) == if name == sought { params } else { [] }
 
-  stay_under_their_key(inner_key(key, name), value, style)
+  stay_under_their_key(inner_key(key, name), value, style, earlier)
 
   // No key is under two names, since a name ends at its first closing bracket.
   prove every param in params {
@@ -84,20 +97,26 @@ proof fn part_is_found(key: [u8], name: [u8], value: Value, style: ListStyle, so
   }
 }
 
-pub proof fn field_is_found(key: [u8], fields: [Field], style: ListStyle, name: [u8]) {
+pub proof fn field_is_found(
+  key: [u8],
+  fields: [Field],
+  style: ListStyle,
+  name: [u8],
+  earlier: [[u8]],
+) {
   require not name.has(']'), every field in fields { not field.name.has(']') }
   decreases fields.size
   claim params_under(
-    fields.flat_map(field => params_for(inner_key(key, field.name), field.value, style)),
+    fields.flat_map(field => params_for(inner_key(key, field.name), field.value, style, earlier)),
     inner_key(key, name),
   )
     == fields
       .filter(field => field.name == name)
-      .flat_map(field => params_for(inner_key(key, name), field.value, style))
+      .flat_map(field => params_for(inner_key(key, name), field.value, style, earlier))
 
   if fields.last() is some(last) {
-    field_is_found(key, fields[..fields.size - 1], style, name)
-    part_is_found(key, last.name, last.value, style, name)
+    field_is_found(key, fields[..fields.size - 1], style, name, earlier)
+    part_is_found(key, last.name, last.value, style, name, earlier)
   }
 }
 
@@ -108,11 +127,18 @@ pub proof fn item_is_found(key: [u8], items: [Value], count: Int, at: Int) {
   spec own_key = inner_key(key, signed_decimal(at))
 
   claim params_under(indexed_params(key, items, count), own_key)
-    == if at < count { params_for(own_key, items[at], :indexed) } else { [] }
+    == if at < count { params_for(own_key, items[at], :indexed, []) } else { [] }
 
   if count > 0 {
     item_is_found(key, items, count - 1, at)
-    part_is_found(key, signed_decimal(count - 1), items[count - 1], :indexed, signed_decimal(at))
+    part_is_found(
+      key,
+      signed_decimal(count - 1),
+      items[count - 1],
+      :indexed,
+      signed_decimal(at),
+      [],
+    )
   }
 }
 
@@ -153,13 +179,13 @@ pub proof fn free_item_is_found(
 ) {
   require 0 <= at < items.size, not is_absent(items[at], :indexed)
   require has_free_indexes(earlier, key, :list(items))
-  require params_of(added) == params_for(key, :list(items), :indexed)
+  require params_of(added) == params_for(key, :list(items), :indexed, earlier)
 
   spec own_key = inner_key(key, signed_decimal(at))
 
   claim params_under(params_of(earlier), own_key).size == 0
   claim params_under(params_of(earlier + added), own_key)
-    == params_for(own_key, items[at], :indexed)
+    == params_for(own_key, items[at], :indexed, [])
 
   item_has_a_key(key, items, items.size, at)
   item_is_found(key, items, items.size, at)

@@ -2,7 +2,7 @@
 // claims use these definitions, and the code doesn't.
 import ../components/pairs { ListStyle }
 import ../components/value { Record, Value }
-import ./reader { Param, is_for }
+import ./reader { Param, has_pair_for, is_for }
 
 // Whether the value is absent, or holds something and all that it holds is absent.
 pub spec fn is_absent(value: Value, style: ListStyle) -> Bool {
@@ -19,9 +19,12 @@ pub spec fn is_absent(value: Value, style: ListStyle) -> Bool {
 
 pub spec fn is_empty(value: Value) -> Bool { value is :list([]) | :record(Record { fields: [] }) }
 
-// The decoded pairs for a value, in order.
-pub spec fn params_for(key: [u8], value: Value, style: ListStyle) -> [Param] {
-  if is_empty(value) { return [Param { key, value: none }] }
+// The decoded pairs for a value, in order. For `add`, `earlier` has the pairs that the query had.
+// None of those can be under an indexed item's key, by `has_free_indexes`.
+pub spec fn params_for(key: [u8], value: Value, style: ListStyle, earlier: [[u8]]) -> [Param] {
+  if is_empty(value) {
+    return if has_pair_for(earlier, key) { [] } else { [Param { key, value: none }] }
+  }
 
   match value {
     :absent => []
@@ -29,8 +32,9 @@ pub spec fn params_for(key: [u8], value: Value, style: ListStyle) -> [Param] {
     :text(text) => [Param { key, value: some(text.bytes) }]
     :list(items) if style == :indexed => indexed_params(key, items, items.size)
     :list(items) => flat_params(key, items.map(item => text_of(item)), style)
-    :record(record) =>
-      record.fields.flat_map(field => params_for(inner_key(key, field.name), field.value, style))
+    :record(record) => record.fields.flat_map(
+      field => params_for(inner_key(key, field.name), field.value, style, earlier)
+    )
   }
 }
 
@@ -41,7 +45,7 @@ pub spec fn indexed_params(key: [u8], items: [Value], count: Int) -> [Param] {
   if not 0 < count <= items.size { return [] }
 
   indexed_params(key, items, count - 1)
-    + params_for(inner_key(key, signed_decimal(count - 1)), items[count - 1], :indexed)
+    + params_for(inner_key(key, signed_decimal(count - 1)), items[count - 1], :indexed, [])
 }
 
 // The pairs for a list of texts, in any other style.
