@@ -1,21 +1,7 @@
 # Notes
 
 ## Open questions
-- Is a supplied segment such as `../x` data, or an attempt to climb? Encoded, it's one segment, but
-  a proxy that decodes a path before it routes would climb. It's refused, which is the safer choice.
-- Should `..?x`, `..#x`, `/` and `./` be refused too? They're accepted and encoded. A proxy that
-  decodes a path and then parses it again as a URL would climb on the first two, and would take the
-  last two for the folder itself. Refusing them would also refuse real names, such as a tag `/`.
-- How does an empty list stay distinct from an absent one? No standard says. It's written as its
-  bare name (`?tags`), which some servers read as one empty item.
-- Should `add` refuse a list when the name already has one in a joined or a different style? It
-  writes `t=a,b&t=c` or `t[]=a&t[0]=b`, of which some servers keep only the last.
-- Should a value's depth be limited? It isn't, and memory grows with its square: 200 MB at 10,000
-  levels, and 3 GB at 40,000. That matters only if a program nests values as outside data tells it.
-- Does "shortest" include `/path`, `//host/path` and the empty reference? Here it does. So a site
-  that's built with these links can't be moved to another folder without being built again.
-- Should `add` of an indexed list go on from the name's last index? It starts at 0, and is refused
-  if an index is in use. Going on would have to guess where a list that has gaps ended.
+None.
 
 ## Rules that must always hold
 1. A segment that I supply stays one segment. It never climbs the path or changes the host.
@@ -41,6 +27,8 @@
   kept, and so is a `%` in the query that begins no escape.
 - Links are compared by their spelling: `/%7Ea` and `/~a` are different paths, and so are `/a` and
   `/a/`. For the same reason, the root of another host is `//host/` and not `//host`.
+- The shortest link may be `/path`, `//host/path` or empty. So a site that's built with these links
+  can't be moved to another folder without being built again.
 - If a link from the page's folder is as short as one from the root, it's the one that's chosen.
 - A base's trailing slash makes no difference to what's appended. A template's leading slash
   doesn't go back to the root.
@@ -48,6 +36,8 @@
   keeps `/?:@`, and a fragment those and `!$&()*+,;=`. A space is always `%20`.
 - A `..` is a whole part of a segment if it has an end, `/`, `\` or `;` on each side. A
   filled segment is judged as a whole, so `../x` is refused in `{a}`, but not in `v{a}`.
+- `../x` is refused as a segment, since a proxy that decodes a path before it routes would climb.
+  `..?x`, `..#x`, `/` and `./` are accepted and encoded.
 - A template's own text keeps `!$&'()*+,;=:@` unencoded.
 - A slot's name has ASCII letters, digits, `_`, `-` and `.`, and doesn't begin with a dot. A slot
   can't be empty or filled twice. A template can't have `?`, `#`, `%`, or an empty or dot segment.
@@ -55,8 +45,12 @@
 - A query name can't be empty. A field's name can't be empty or have a bracket.
 - `set` and `without` also remove a name's items and fields, such as `page[size]` for `page`. They
   compare keys after decoding, with `+` as a space.
-- `add` looks for an empty value's key in that same way, among the pairs from before the call. So a
+- An empty list is a bare name, as in `?tags`, which some servers read as one empty item.
+- `add` looks for an empty value's key as `set` does, among the pairs from before the call. So a
   record that has the field `t` twice, as `"a"` and as an empty list, writes `f[t]=a&f[t]`.
+- `add` writes the style that it's given, even beside another, as in `t[]=a&t[0]=b`.
+- An indexed `add` starts at 0, and is refused if an index is in use.
+- A value's depth has no limit.
 - An item that contains its list's separator is refused in the comma, space and pipe styles.
 - An absent item of an indexed list leaves a gap in the indexes, so one at the end leaves no trace.
   It uses no index, and nor does an item that holds only absent values. An empty item does use one.

@@ -30,6 +30,10 @@ fn main() {
 demo/main.stet is a longer example. Write a template between backticks, so that its braces aren't
 interpolated. Bases and templates are trusted, so pass outside data through the other calls.
 
+The package doesn't guard against a proxy that decodes a path and then parses it again as a URL. The
+segments `..?x`, `..#x`, `/` and `./` are accepted and encoded, and such a proxy would climb on the
+first two, and take the last two for the folder itself.
+
 ## Calls
 
 Each call returns a new value, so a base or a template can be used again. A call that's refused
@@ -76,6 +80,9 @@ a flag, so a later `add` keeps it: adding an empty list and then `"a"` gives `t&
 
 Only `:indexed` can write a list that holds lists, records or absent items. It numbers each list
 from 0 and refuses to use an index twice, so pass all of a name's items in one list.
+
+`add` writes the style that it's given, even beside another. Adding `["c"]` to `t=a,b` gives
+`t=a,b&t=c`, of which some servers keep only the last.
 
 Pass a date or a decimal as text, or give a type of your own a `QueryValue` line, as
 tests/records.tests does.

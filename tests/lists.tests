@@ -27,6 +27,12 @@ test "set replaces a list, whatever its style was" {
   expect at("?t[]=1&a=2&t[]=3").without("t") == at("?a=2")
 }
 
+test "add writes its own style, even beside another" {
+  expect at("?t=a,b").add("t", ["c"]) == at("?t=a,b&t=c")
+  expect at("?t=a,b").add("t", ["c", "d"], :comma) == at("?t=a,b&t=c,d")
+  expect at("?t[]=a").add("t", ["b"], :indexed) == at("?t[]=a&t%5B0%5D=b")
+}
+
 test "an item that would be read as two is refused" {
   (style, item) = each((ListStyle.comma, "a,b"), (ListStyle.space, "a b"), (ListStyle.pipe, "a|b"))
   expect at("").set("t", ["x", item], style) fails :item_has_separator("t")

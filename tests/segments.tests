@@ -46,6 +46,10 @@ test "delimiters in a segment are data" {
     ("https://evil.test", "https%3A%2F%2Fevil.test"),
     ("@evil.test", "%40evil.test"),
     ("a?b#c", "a%3Fb%23c"),
+    ("..?x", "..%3Fx"),
+    ("..#x", "..%23x"),
+    ("/", "%2F"),
+    ("./", ".%2F"),
     ("%2e%2e", "%252e%252e"),
     ("a b+c;d", "a%20b%2Bc%3Bd"),
     (".\t.", ".%09."),
