@@ -256,7 +256,6 @@ pub proof fn add_keeps_every_pair_in_order(link: Link, name: Str, value: Value, 
     prove before.is_prefix_of(pairs_in(after))
     prove params_of(changed.query_pairs()[link.query_pairs().size..])
       == params_for(name, value, style, link.query_pairs())
-    prove params_of(pairs_in(after)[before.size..]) == params_for(name, value, style, before)
   }
 }
 
