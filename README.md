@@ -71,12 +71,13 @@ Brackets, spaces and pipes are shown here as a server sees them, after decoding.
 | | `:comma`, `:space`, `:pipe` | `t=a,b`, `t=a b`, `t=a\|b` |
 | `Record().field("by", Record().field("id", 7))`, or a Map | | `t[by][id]=7` |
 
-A value that writes nothing is *absent*, so `set` removes its name and `add` changes nothing. A list
-with no items or a record with no fields is *empty*, and not absent. Both hold at any depth.
+The rows that say "nothing" are the *absent* values, for which `set` removes the name and `add`
+changes nothing. A list with no items or a record with no fields is *empty*, and not absent. Both
+hold at any depth.
 
 `add` writes nothing for an empty value, at any depth, if the query already had a pair under its
-key, such as `t=a`, `t[0]=a` or `t` for the key `t`. But a bare name that's already in a query may be
-a flag, so a later `add` keeps it: adding an empty list and then `"a"` gives `t&t=a`.
+key, such as `t=a`, `t[0]=a` or `t` for the key `t`. But a bare name that's already in a query may
+be a flag, so a later `add` keeps it: adding an empty list and then `"a"` gives `t&t=a`.
 
 Only `:indexed` can write a list that holds lists, records or absent items. It numbers each list
 from 0 and refuses to use an index twice, so pass all of a name's items in one list.

@@ -55,19 +55,17 @@ pub fn pairs_of(key: Str, value: Value, style: ListStyle, earlier: [Text]) -> Li
   match value {
     :absent => []
     :flag => [encode(key)]
-    // A bare key keeps an empty value apart from one that's absent. But beside the key's other
-    // pairs, a server would read it as one more item.
-    :list([]) | :record(Record { fields: [] }) => if earlier.any(
-      written => belongs_to(written, key)
-    ) {
-      []
-    } else {
-      [encode(key)]
-    }
+    :list([]) | :record(Record { fields: [] }) => empty_value_pairs(key, earlier)
     :text(text) => [pair(key, text)]
     :list(items) => list_pairs(key, items, style)
     :record(record) => field_pairs(key, record.fields, style, earlier)
   }
+}
+
+// A bare key keeps an empty value apart from one that's absent. But beside the key's other pairs, a
+// server would read it as one more item.
+fn empty_value_pairs(key: Str, earlier: [Text]) -> List<Text> {
+  if earlier.any(written => belongs_to(written, key)) { [] } else { [encode(key)] }
 }
 
 fn field_pairs(key: Str, fields: [Field], style: ListStyle, earlier: [Text]) -> List<Text>
