@@ -1,7 +1,10 @@
 # Notes
 
 ## Open questions
-None.
+- Should matching a template refuse a slot's value that isn't UTF-8, as a read does? Today it's no
+  match, since no text that fills the slot could give that path.
+- Should the base's trailing slash count when the template is empty? Today it does, since appending
+  that template changes nothing. So with the base `/v2/` it matches `/v2/`, and not `/v2`.
 
 ## Rules that must always hold
 1. A segment that I supply stays one segment. It never climbs the path or changes the host.
@@ -16,6 +19,10 @@ None.
 9. An indexed item never takes an index that's already in use.
 10. A value that holds only absent values writes nothing.
 11. Adding an empty list to a name that's already in the query leaves the link as it was.
+12. A link that I follow inside a base never leaves it, whatever the reference.
+13. Following a relative link from the page that it was made for gives a link equal to its target.
+14. The segments, slot values, texts, lists of texts and fragment that I put in are what I read
+    back.
 
 ## Other rules
 - A base needs a scheme and a host. `file:` is refused, since browsers resolve links there by other
@@ -42,7 +49,7 @@ None.
 - A slot's name has ASCII letters, digits, `_`, `-` and `.`, and doesn't begin with a dot. A slot
   can't be empty or filled twice. A template can't have `?`, `#`, `%`, or an empty or dot segment.
 - A float is written as it prints, as in `3`, `1e+21`, `NaN` and `Infinity`.
-- A query name can't be empty. A field's name can't be empty or have a bracket.
+- A query name can't be empty, even in a read. A field's name can't be empty or have a bracket.
 - `set` and `without` also remove a name's items and fields, such as `page[size]` for `page`. They
   compare keys after decoding, with `+` as a space.
 - An empty list is a bare name, as in `?tags`, which some servers read as one empty item.
@@ -55,4 +62,15 @@ None.
 - An absent item of an indexed list leaves a gap in the indexes, so one at the end leaves no trace.
   It uses no index, and nor does an item that holds only absent values. An empty item does use one.
 - A bad name, or a list that needs `:indexed`, is refused even if the value would write nothing.
-- A `Problem` repeats no address or value, but does name a slot or a key, and that includes a Map's.
+- A reference is trimmed, and then judged under the scheme that it leads to. So from an `app:` page,
+  a backslash is encoded and `//web.1/` is followed, though from an `https:` page both are refused.
+- A reference whose first segment has a colon is read as having a scheme, so `1:2` is refused.
+- To be inside a base, a user and a host are compared by their spelling. The user includes any
+  password, an empty one as in `//@h` still counts, and `h.` isn't `h`.
+- A host is read as it's written, so an IPv6 address has its brackets.
+- Reading the pairs skips a blank one, as in `a&&b`, but keeps one with an empty key, as in `=a`.
+- A list's item needs a value, so a bare `t[]` is refused as a bare `t[0]` is. In the comma, space
+  and pipe styles, `t=` is one empty text.
+- One name twice in a segment, as in `{a}-{a}`, counts as two open slots.
+- A `Problem` repeats no address, reference or value. It does name a slot or a key that the caller
+  gave, and that includes a Map's, but never a key that it found in a link.
