@@ -12,6 +12,7 @@ import ./components/pairs
 import ./components/path { LinkPath }
 import ./components/problem
 import ./components/query { Query }
+import ./components/reference { first_part }
 import ./components/relative { shortest_path }
 import ./components/template as templates
 import ./components/value as values
@@ -181,6 +182,30 @@ pub fn Link.relative_to(self, page: Link) -> Text {
   }
 
   before_fragment + @fragment_text()
+}
+
+// Returns the link that a reference leads to from this page, such as `?page=3` or `/v2/users/7`.
+// The address that it resolves to is repaired and refused as `parse` does it.
+//
+// Careful: a reference can lead anywhere, even to another host.
+pub fn Link.follow(self, reference: Str) -> Link fails Problem {
+  Link.parse(@address_of(reference.trim()))
+}
+
+// Completes a reference with what it takes from the page (RFC 3986, section 5.2.2). It's parsed
+// only afterward, since the page's scheme decides which hosts are valid. Its dot segments are left
+// for `parse` too, so that a `..` can't hide a character that a base would be refused for.
+fn Link.address_of(self, reference: Str) -> Text {
+  inherited = match first_part(reference) {
+    :scheme => ""
+    :authority => @origin.scheme + ":"
+    :rooted_path => @origin.text()
+    :relative_path => @origin.text() + @path.folder_text()
+    :query => @origin.text() + @path.text()
+    :fragment_or_nothing => @origin.text() + @path.text() + @query.text()
+  }
+
+  inherited + reference
 }
 
 fn Link.fragment_text(self) -> Text {

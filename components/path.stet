@@ -172,3 +172,8 @@ pub fn LinkPath.text(self) -> Text {
 
   "/" + @segments.join("/")
 }
+
+// The path up to its last slash, which is where a relative path begins.
+pub fn LinkPath.folder_text(self) -> Text {
+  "/" + @segments[..@segments.size - 1].map(folder => folder + "/").join("")
+}

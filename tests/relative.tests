@@ -1,4 +1,4 @@
-// The standard library's `url.resolve` judges these links. The package doesn't call it.
+// The standard library's `url.resolve`, which the package doesn't call, judges these links too.
 import linkparts { Link }
 import url
 
@@ -57,6 +57,7 @@ test "every link between small addresses resolves to exactly its target" {
   for page in links {
     for target in links {
       expect url.resolve(page.text(), target.relative_to(page)) == target.text()
+      expect page.follow(target.relative_to(page)) == target
     }
   }
 }
@@ -93,4 +94,14 @@ test "a link between built addresses resolves to exactly its target" (
 ) {
   (page, target) = (build(from, folder), build(to, folder)) catch _ { return }
   expect url.resolve(page.text(), target.relative_to(page)) == target.text()
+  expect page.follow(target.relative_to(page)) == target
+}
+
+test "a link between unusual addresses is followed to its target" {
+  sites = ["https://h", "https://@[::A]:0", "app://H", "app://web.1:443", "app://db,10.0.0.2"]
+  ends = ["", `/[a]/%7e/ :`, "/%FF/..%2F?%&[#%#", "//?", "/a/...#"]
+  links = sites.flat_map(site => ends.map(end => Link.parse(site + end)))
+  for page in links {
+    for target in links { expect page.follow(target.relative_to(page)) == target }
+  }
 }
