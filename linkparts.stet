@@ -165,9 +165,9 @@ pub fn Link.relative_to(self, page: Link) -> Text {
   proof walking.names_lead_to_themselves(@path.segments)
   if @origin.scheme != page.origin.scheme { return @text() }
 
-  before_fragment = if @origin.authority != page.origin.authority {
+  before_fragment = if @origin != page.origin {
     proof splitting.splits_back(Components { ..own, scheme: none })
-    "//" + @origin.authority + @path.text() + @query.text()
+    "//" + @origin.authority() + @path.text() + @query.text()
   } else if @path == page.path and @query == page.query {
     proof splitting.splits_back(Components { ..on_same_host, path: "", query: none })
     ""
@@ -208,6 +208,15 @@ fn Link.address_of(self, reference: Str) -> Text {
   inherited + reference
 }
 
+// Returns the scheme, in lowercase.
+pub fn Link.scheme(self) -> Str { @origin.scheme }
+
+// Returns the host, without the user or the port. An IPv6 address has its brackets.
+pub fn Link.host(self) -> Str { @origin.host }
+
+// Returns the port if the link names one, which it never does for its scheme's default.
+pub fn Link.port(self) -> u16? { @origin.port }
+
 fn Link.fragment_text(self) -> Text {
   if @anchor is some(anchor) { "#" + anchor } else { "" }
 }
@@ -216,7 +225,7 @@ fn Link.fragment_text(self) -> Text {
 internal spec fn Link.components(self) -> Components {
   Components {
     scheme: some(@origin.scheme.bytes),
-    authority: some(@origin.authority.bytes),
+    authority: some(@origin.authority().bytes),
     path: "/" + @path.segments.join("/"),
     query: @query.component(),
     fragment: if @anchor is some(anchor) { some(anchor.bytes) } else { none },

@@ -3,12 +3,17 @@ import url
 import ../spec/reader { implied_port, is_undivided, port_of }
 import ./problem { Problem }
 
-// The authority is the host, with the user before it and the port after it if there are any.
-pub type Origin { pub readonly scheme: Text, pub readonly authority: Text }
-  claim is_undivided(@scheme) and not @scheme.has(':') and is_undivided(@authority)
-  claim if port_of(@authority) is some(digits) {
-    parsed_int(digits) is some(port) and implied_port(@scheme) != some(port)
-  }
+// The user includes any password. The port is none if it's the scheme's default.
+pub type Origin {
+  pub readonly scheme: Text,
+  pub readonly user: Text?,
+  pub readonly host: Text,
+  pub readonly port: u16?,
+}
+  claim is_undivided(@scheme) and not @scheme.has(':')
+  claim is_undivided(@user else "") and not (@user else "").has('@')
+  claim is_undivided(@host) and not @host.has('@') and port_of(@host) is none
+  claim if @port is some(port) { implied_port(@scheme) != some(Int(port)) }
 
 table default_port(scheme: Str) -> u16? {
   "http" or "ws"   => 80
@@ -20,7 +25,7 @@ table default_port(scheme: Str) -> u16? {
 pub fn Origin.from_parts(parts: url.Parts) -> Origin fails Problem {
   proved require url.is_split_at_delimiters(parts)
   claim if succeeds {
-    port_of(result.authority)
+    port_of(result.authority())
       == if parts.port is some(port) and implied_port(result.scheme) != some(Int(port)) {
         some(signed_decimal(port))
       } else {
@@ -35,14 +40,23 @@ pub fn Origin.from_parts(parts: url.Parts) -> Origin fails Problem {
   // could miss its target.
   if host.is_empty() or scheme == "file" { fail :missing_host }
 
-  var authority = ""
-  if parts.userinfo is some(user) { authority.add("{user}@") }
-
-  // Other schemes, such as ipfs, may have hosts whose case matters.
   usual_port = default_port(scheme)
-  if usual_port is none { authority.add(host) } else { authority.add(host.lower_ascii()) }
-  if parts.port is some(port) and usual_port != port { authority.add(":{port}") }
-  Origin { scheme, authority }
+  Origin {
+    scheme,
+    user: parts.userinfo,
+    // Other schemes, such as ipfs, may have hosts whose case matters.
+    host: if usual_port is none { host } else { host.lower_ascii() },
+    port: if parts.port == usual_port { none } else { parts.port },
+  }
 }
 
-pub fn Origin.text(self) -> Text { "{@scheme}://{@authority}" }
+// The host, with the user before it and the port after it if there are any.
+pub fn Origin.authority(self) -> Text {
+  var authority = ""
+  if @user is some(user) { authority.add("{user}@") }
+  authority.add(@host)
+  if @port is some(port) { authority.add(":{port}") }
+  authority
+}
+
+pub fn Origin.text(self) -> Text { "{@scheme}://{@authority()}" }
