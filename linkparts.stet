@@ -187,9 +187,23 @@ pub fn Link.relative_to(self, page: Link) -> Text {
 // Returns the link that a reference leads to from this page, such as `?page=3` or `/v2/users/7`.
 // The address that it resolves to is repaired and refused as `parse` does it.
 //
-// Careful: a reference can lead anywhere, even to another host.
+// Careful: a reference can lead anywhere, even to another host. If the request will carry a token,
+// use `follow_inside`.
 pub fn Link.follow(self, reference: Str) -> Link fails Problem {
   Link.parse(@address_of(reference.trim()))
+}
+
+// Follows a reference as `follow` does, and fails if that leads outside the base.
+pub fn Link.follow_inside(self, reference: Str, base: Link) -> Link fails Problem {
+  reached = @follow(reference)
+  if not reached.is_inside(base) { fail :outside_base }
+  reached
+}
+
+// Whether the link has the base's scheme, host and port, no other user, and a path that begins with
+// the base's segments and can't climb back out of them. Queries and fragments don't count.
+pub fn Link.is_inside(self, base: Link) -> Bool {
+  @origin.is_inside(base.origin) and @path.is_inside(base.path)
 }
 
 // Completes a reference with what it takes from the page (RFC 3986, section 5.2.2). It's parsed

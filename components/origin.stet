@@ -50,6 +50,14 @@ pub fn Origin.from_parts(parts: url.Parts) -> Origin fails Problem {
   }
 }
 
+// A user other than the base's could take the place of the client's own credentials.
+pub fn Origin.is_inside(self, base: Origin) -> Bool {
+  @scheme == base.scheme
+    and @host == base.host
+    and @port == base.port
+    and (@user is none or @user == base.user)
+}
+
 // The host, with the user before it and the port after it if there are any.
 pub fn Origin.authority(self) -> Text {
   var authority = ""

@@ -167,6 +167,26 @@ fn has_parent_step(plain: [u8]) -> Bool {
 
 fn is_edge(plain: [u8], at: Int) -> Bool { plain.get(at) is none | some('/' | '\\' | ';') }
 
+// Whether the path begins with the base's segments, and no later one could climb out of them.
+pub fn LinkPath.is_inside(self, base: LinkPath) -> Bool {
+  count = base.kept_count()
+  count <= @segments.size
+    and decode_alike(@segments[..count], base.segments[..count])
+    and @segments[count..].all(segment => not has_parent_step(segment.percent_decode_lenient()))
+}
+
+// Counts the segments that stay when another is appended.
+fn LinkPath.kept_count(self) -> Size {
+  claim without_slash(@segments) == @segments[..result]
+
+  if @segments.last() == "" { @segments.size - 1 } else { @segments.size }
+}
+
+fn decode_alike(left: [Text], right: [Text]) -> Bool {
+  left.map(segment => segment.percent_decode_lenient())
+    == right.map(segment => segment.percent_decode_lenient())
+}
+
 pub fn LinkPath.text(self) -> Text {
   claim not result.has('?') and not result.has('#')
 

@@ -13,6 +13,7 @@ pub type Problem =
   | needs_indexed_style(key: Text)
   | item_has_separator(key: Text)
   | index_in_use(key: Text)
+  | outside_base
 
 pub Problem is Shown {
   fn text(self) -> Text {
@@ -32,6 +33,7 @@ pub Problem is Shown {
         "the list {key} has a nested or missing item, which only the indexed style can write"
       :item_has_separator(key) => "an item of the list {key} contains its style's separator"
       :index_in_use(key) => "two items would both be {key}, so put them in one list"
+      :outside_base => "the reference leads outside the base"
     }
   }
 }

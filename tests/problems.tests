@@ -37,3 +37,12 @@ test "a problem says what's wrong, and repeats no address or value" {
   expect refusal(() => api().add("t", ["secret"], :indexed).add("t", ["secret"], :indexed))
     == "two items would both be t[0], so put them in one list"
 }
+
+test "a refused reference isn't repeated" {
+  expect refusal(() => api().follow("///secret")) == "the address isn't a valid URL"
+  expect refusal(() => api().follow("mailto:secret"))
+    == "the address must begin with a scheme and a host, as https://example.com does"
+
+  expect refusal(() => api().follow_inside("//secret", api()))
+    == "the reference leads outside the base"
+}
