@@ -5,8 +5,9 @@ pub module
 must only panic explicitly
 
 import url
-import ./components/encoding { kept_in_fragment }
+import ./components/encoding { decode, kept_in_fragment }
 import ./components/indexes { check_indexes }
+import ./components/lookup
 import ./components/origin { Origin }
 import ./components/pairs
 import ./components/path { LinkPath }
@@ -27,6 +28,7 @@ import ./spec/spelling { has_free_indexes, is_writable, params_for }
 pub type Problem = problem.Problem
 pub type ListStyle = pairs.ListStyle
 pub type Field = values.Field
+pub type Pair = lookup.Pair
 pub type Record = values.Record
 pub type Template = templates.Template
 pub type Value = values.Value
@@ -230,6 +232,21 @@ pub fn Link.host(self) -> Str { @origin.host }
 
 // Returns the port if the link names one, which it never does for its scheme's default.
 pub fn Link.port(self) -> u16? { @origin.port }
+
+// Returns the path's segments, decoded. The last is empty if the path ends with a slash.
+//
+// Like each of these reads, it fails if what it would return isn't UTF-8.
+pub fn Link.read_segments(self) -> List<Text> fails Problem {
+  @path.segments.map(segment => decode(segment))
+}
+
+// Returns the query's pairs in order, decoded, with a `+` as a space.
+pub fn Link.read_pairs(self) -> List<Pair> fails Problem { lookup.all_pairs(@query.pairs) }
+
+// Returns the fragment, decoded. It's none if the link has no `#`, and empty after a bare one.
+pub fn Link.read_fragment(self) -> Text? fails Problem {
+  if @anchor is some(anchor) { decode(anchor) } else { none }
+}
 
 fn Link.fragment_text(self) -> Text {
   if @anchor is some(anchor) { "#" + anchor } else { "" }

@@ -1,4 +1,5 @@
-// The characters that each component leaves unencoded.
+// The characters that each component leaves unencoded, and how one is decoded.
+import ./problem { Problem }
 
 // Only the unreserved ones, since APIs give meanings to the others, as in /books/7:delete.
 pub const kept_in_segment = unreserved_and("")
@@ -14,4 +15,10 @@ pub const kept_in_fragment = unreserved_and("/?:@!$&()*+,;=")
 
 fn unreserved_and(others: Str) -> AsciiSet {
   ascii_set_where(c => c.is_letter() or c.is_digit() or "-._~".has(c) or others.has(c))
+}
+
+// Decodes each escape once, and keeps a `%` that begins none. It refuses what isn't UTF-8, since
+// replacing those bytes would make different values read as the same.
+pub fn decode(written: Str, plus_is_space: Bool = false) -> Text fails Problem {
+  written.percent_decode_lenient(plus_is_space).into_text() else fail :not_utf8
 }

@@ -14,6 +14,7 @@ pub type Problem =
   | item_has_separator(key: Text)
   | index_in_use(key: Text)
   | outside_base
+  | not_utf8
 
 pub Problem is Shown {
   fn text(self) -> Text {
@@ -34,6 +35,7 @@ pub Problem is Shown {
       :item_has_separator(key) => "an item of the list {key} contains its style's separator"
       :index_in_use(key) => "two items would both be {key}, so put them in one list"
       :outside_base => "the reference leads outside the base"
+      :not_utf8 => "that part of the link isn't UTF-8 once it's decoded"
     }
   }
 }

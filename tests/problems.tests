@@ -46,3 +46,9 @@ test "a refused reference isn't repeated" {
   expect refusal(() => api().follow_inside("//secret", api()))
     == "the reference leads outside the base"
 }
+
+test "a refused read repeats nothing from the link" {
+  link = Link.parse("https://h/secret%FF")
+  expect refusal(() => link.read_segments())
+    == "that part of the link isn't UTF-8 once it's decoded"
+}
