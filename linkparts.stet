@@ -243,6 +243,15 @@ pub fn Link.read_segments(self) -> List<Text> fails Problem {
 // Returns the query's pairs in order, decoded, with a `+` as a space.
 pub fn Link.read_pairs(self) -> List<Pair> fails Problem { lookup.all_pairs(@query.pairs) }
 
+// Returns a name's one value: `:text`, `:flag` for a bare name, or `:absent`. A field is read by
+// its full key, such as `page[size]`.
+//
+// Fails if the name has an item or a field, or more than one pair, since servers disagree on which
+// of them counts.
+pub fn Link.read_value(self, name: Str) -> Value fails Problem {
+  lookup.one_value(@query.pairs, name)
+}
+
 // Returns the fragment, decoded. It's none if the link has no `#`, and empty after a bare one.
 pub fn Link.read_fragment(self) -> Text? fails Problem {
   if @anchor is some(anchor) { decode(anchor) } else { none }

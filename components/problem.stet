@@ -15,6 +15,7 @@ pub type Problem =
   | index_in_use(key: Text)
   | outside_base
   | not_utf8
+  | not_one_value(name: Text)
 
 pub Problem is Shown {
   fn text(self) -> Text {
@@ -36,6 +37,7 @@ pub Problem is Shown {
       :index_in_use(key) => "two items would both be {key}, so put them in one list"
       :outside_base => "the reference leads outside the base"
       :not_utf8 => "that part of the link isn't UTF-8 once it's decoded"
+      :not_one_value(name) => "the query has more than one pair for {name}, or an item or a field"
     }
   }
 }

@@ -48,7 +48,10 @@ test "a refused reference isn't repeated" {
 }
 
 test "a refused read repeats nothing from the link" {
-  link = Link.parse("https://h/secret%FF")
+  link = Link.parse("https://h/secret%FF?f[secret]=secret")
   expect refusal(() => link.read_segments())
     == "that part of the link isn't UTF-8 once it's decoded"
+
+  expect refusal(() => link.read_value("f"))
+    == "the query has more than one pair for f, or an item or a field"
 }
