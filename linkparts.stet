@@ -252,6 +252,14 @@ pub fn Link.read_value(self, name: Str) -> Value fails Problem {
   lookup.one_value(@query.pairs, name)
 }
 
+// Returns the texts of a name's list in order, or none if the name is absent. A bare name adds no
+// item. Indexed items are in the order of their indexes, with any gaps closed.
+//
+// Fails if one of the name's pairs doesn't fit the style, or if an index is repeated.
+pub fn Link.read_list(self, name: Str, style: ListStyle = :repeat) -> List<Text>? fails Problem {
+  lookup.list_items(@query.pairs, name, style)
+}
+
 // Returns the fragment, decoded. It's none if the link has no `#`, and empty after a bare one.
 pub fn Link.read_fragment(self) -> Text? fails Problem {
   if @anchor is some(anchor) { decode(anchor) } else { none }

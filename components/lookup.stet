@@ -1,5 +1,6 @@
 // Reads values back from the percent-encoded pairs of a query.
 import ./encoding { decode }
+import ./pairs { ListStyle }
 import ./problem { Problem }
 import ./query { belongs_to }
 import ./value { Value }
@@ -18,6 +19,62 @@ pub fn one_value(query: [Text], name: Str) -> Value fails Problem {
     [pair] if pair.key == name => if pair.value is some(text) { :text(text) } else { :flag }
     else => fail :not_one_value(name)
   }
+}
+
+pub fn list_items(query: [Text], name: Str, style: ListStyle) -> List<Text>? fails Problem {
+  named = pairs_named(query, name)
+  if named.is_empty() { return none }
+
+  pairs = named.filter(pair => pair.key != name or pair.value is not none)
+  match style {
+    :repeat => texts_under(pairs, name, name)
+    :brackets => texts_under(pairs, "{name}[]", name)
+    :indexed => indexed_texts(pairs, name)
+    :comma => split_each(texts_under(pairs, name, name), ',')
+    :space => split_each(texts_under(pairs, name, name), ' ')
+    :pipe => split_each(texts_under(pairs, name, name), '|')
+  }
+}
+
+// Each pair has to have this key, and a value.
+fn texts_under(pairs: [Pair], key: Str, name: Str) -> List<Text> fails Problem {
+  var texts = List<Text>()
+  for pair in pairs {
+    if pair.key != key { fail :not_in_style(name) }
+    texts.push(pair.value else fail :not_in_style(name))
+  }
+
+  texts
+}
+
+fn split_each(texts: [Text], separator: Ascii) -> List<Text> {
+  texts.flat_map(text => text.split(separator).map(item => Text(item)))
+}
+
+// An index stays as its digits, since it may be too large for any integer.
+data Item { index: Text, text: Text }
+
+fn indexed_texts(pairs: [Pair], name: Str) -> List<Text> fails Problem {
+  var items = pairs.map(pair => indexed_item(pair, name) else fail Problem.not_in_style(name))
+
+  // With no leading zeros, the number that has fewer digits is the smaller.
+  items.sort_by(item => (item.index.size, item.index[..]))
+  for at in 1..items.size {
+    if items[at - 1].index == items[at].index { fail :repeated_index(name) }
+  }
+
+  items.map(item => item.text)
+}
+
+fn indexed_item(pair: Pair, name: Str) -> Item? {
+  index = try (try pair.key.strip_prefix("{name}[")).strip_suffix("]")
+  if is_index(index) { Item { index, text: try pair.value } } else { none }
+}
+
+fn is_index(text: Str) -> Bool {
+  not text.is_empty()
+    and text.bytes.all(c => c.is_digit())
+    and (text == "0" or not text.starts_with("0"))
 }
 
 // The pairs that setting the name would replace. The others needn't be UTF-8.

@@ -16,6 +16,8 @@ pub type Problem =
   | outside_base
   | not_utf8
   | not_one_value(name: Text)
+  | not_in_style(name: Text)
+  | repeated_index(name: Text)
 
 pub Problem is Shown {
   fn text(self) -> Text {
@@ -38,6 +40,8 @@ pub Problem is Shown {
       :outside_base => "the reference leads outside the base"
       :not_utf8 => "that part of the link isn't UTF-8 once it's decoded"
       :not_one_value(name) => "the query has more than one pair for {name}, or an item or a field"
+      :not_in_style(name) => "the query has a pair for {name} that isn't an item in that list style"
+      :repeated_index(name) => "the list {name} has two items at one index"
     }
   }
 }

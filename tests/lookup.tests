@@ -1,4 +1,4 @@
-import linkparts { Link, Record, Value }
+import linkparts { Link, ListStyle, Record, Value }
 
 fn at(query: Str) -> Link { Link.parse("https://h/?{query}") }
 
@@ -38,4 +38,85 @@ test "a text that's set is read back, and so is a field" (query: Text, name: Tex
   expect link.without(name).read_value(name) == :absent
   expect link.set(name, Record().field("a", text).field("b", 1)).read_value("{name}[a]")
     == :text(text)
+}
+
+test "a list has its name's texts in order, and a bare name adds none" {
+  expect at(mixed).read_list("a") == ["1", "2"]
+  expect at(mixed).read_list("e") == [""]
+  expect at("t&t[]=a&x&t%5b%5d=b").read_list("t", :brackets) == ["a", "b"]
+  expect at("t[1]=a&t&t").read_list("t", :indexed) == ["a"]
+
+  style = each(ListStyle.all)
+  expect at(mixed).read_list("f", style) == []
+  expect at(mixed).read_list("pag", style) is none
+  expect at("=a").read_list("", style) fails :empty_name
+}
+
+test "each of a name's values is split after it's decoded" {
+  expect at("t=a,b%2Cc&x=1&t=d").read_list("t", :comma) == ["a", "b", "c", "d"]
+  expect at("t=a+b%2Bc").read_list("t", :space) == ["a", "b+c"]
+  expect at("t=a|b,c%7c&t&t=").read_list("t", :pipe) == ["a", "b,c", "", ""]
+  expect at("t=a,b+c%252C").read_list("t") == ["a,b c%2C"]
+}
+
+test "indexed items are in numerical order, however large their indexes" {
+  expect at("t[10]=c&t[9]=b&t[0]=a&t[99999999999999999999]=d").read_list("t", :indexed)
+    == ["a", "b", "c", "d"]
+
+  huge = "1" + "0".repeat(400)
+  expect at("f[t][{huge}1]=b&f[u]=x&f[t][{huge}0]=a").read_list("f[t]", :indexed) == ["a", "b"]
+}
+
+test "an index can't be repeated" {
+  query = each("t[0]=a&t[0]=b", "t[7]=a&t[1]=b&t%5B%37]=a")
+  expect at(query).read_list("t", :indexed) fails :repeated_index("t")
+}
+
+test "a pair that doesn't fit the style is refused, even beside one that does" {
+  (style, fitting) = each(
+    (ListStyle.repeat, "t=a"),
+    (:comma, "t=a"),
+    (:space, "t=a"),
+    (:pipe, "t=a"),
+    (:brackets, "t[]=a"),
+    (:indexed, "t[5]=a"),
+  )
+
+  others = ["t[]", "t[0]", "t[01]=a", "t[00]=a", "t[-1]=a", "t[%2B1]=a", "t[١]=a", "t[0][id]=7"]
+  for pair in others[..] + ["t=a", "t[]=a", "t[5]=a", "t[=a", "t[0=a", "t[0]x=a", "t[][]=a"] {
+    if pair == fitting { continue }
+
+    for query in [Text(pair), "{fitting}&{pair}", "{pair}&{fitting}"] {
+      expect at(query).read_list("t", style) fails :not_in_style("t")
+    }
+  }
+}
+
+test "an item that isn't UTF-8 is refused" {
+  expect at("t=a,%FF").read_list("t", :comma) fails :not_utf8
+  expect at("t[0]=%FF").read_list("t", :indexed) fails :not_utf8
+}
+
+test "indexed items are read as a sort of their numbers gives them" (indexes: List<u64>) {
+  link = at("t" + indexes.map(index => "&t[{index}]={index}").join(""))
+  if Set.of(indexes).size < indexes.size {
+    expect link.read_list("t", :indexed) fails :repeated_index("t")
+  } else {
+    expect link.read_list("t", :indexed) == indexes.sorted().map(index => "{index}")
+  }
+}
+
+test "a list that's set is read back in its style" (
+  query: Text,
+  name: Text,
+  texts: List<Text>,
+  style: ListStyle,
+) {
+  link = at(query).set(name, texts, style) catch _ { return }
+  expect link.read_list(name, style) == texts
+}
+
+test "a long list is read back in every style" {
+  (texts, style) = (List.filled_by(1100, index => "{index}"), each(ListStyle.all))
+  expect at("").set("t", texts, style).read_list("t", style) == texts
 }

@@ -48,10 +48,15 @@ test "a refused reference isn't repeated" {
 }
 
 test "a refused read repeats nothing from the link" {
-  link = Link.parse("https://h/secret%FF?f[secret]=secret")
+  link = Link.parse("https://h/secret%FF?f[secret]=secret&t[7]=secret&t[7]=secret")
   expect refusal(() => link.read_segments())
     == "that part of the link isn't UTF-8 once it's decoded"
 
   expect refusal(() => link.read_value("f"))
     == "the query has more than one pair for f, or an item or a field"
+
+  expect refusal(() => link.read_list("f"))
+    == "the query has a pair for f that isn't an item in that list style"
+
+  expect refusal(() => link.read_list("t", :indexed)) == "the list t has two items at one index"
 }
