@@ -8,6 +8,7 @@ import url
 import ./components/encoding { decode, kept_in_fragment }
 import ./components/indexes { check_indexes }
 import ./components/lookup
+import ./components/matching { check_unambiguous, slot_values }
 import ./components/origin { Origin }
 import ./components/pairs
 import ./components/path { LinkPath }
@@ -263,6 +264,15 @@ pub fn Link.read_list(self, name: Str, style: ListStyle = :repeat) -> List<Text>
 // Returns the fragment, decoded. It's none if the link has no `#`, and empty after a bare one.
 pub fn Link.read_fragment(self) -> Text? fails Problem {
   if @anchor is some(anchor) { decode(anchor) } else { none }
+}
+
+// Returns the decoded value of each of the template's open slots, if the link is inside the base
+// and appending the filled template to the base could give its path. Otherwise it returns none.
+//
+// Fails if a segment has two open slots, since `{a}-{b}` can be split in several ways.
+pub fn Link.match_template(self, base: Link, template: Template) -> Map<Text, Text>? fails Problem {
+  check_unambiguous(template)
+  if @is_inside(base) { slot_values(@path, base.path, template) } else { none }
 }
 
 fn Link.fragment_text(self) -> Text {

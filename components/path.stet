@@ -176,7 +176,7 @@ pub fn LinkPath.is_inside(self, base: LinkPath) -> Bool {
 }
 
 // Counts the segments that stay when another is appended.
-fn LinkPath.kept_count(self) -> Size {
+pub fn LinkPath.kept_count(self) -> Size {
   claim without_slash(@segments) == @segments[..result]
 
   if @segments.last() == "" { @segments.size - 1 } else { @segments.size }

@@ -18,6 +18,7 @@ pub type Problem =
   | not_one_value(name: Text)
   | not_in_style(name: Text)
   | repeated_index(name: Text)
+  | ambiguous_template
 
 pub Problem is Shown {
   fn text(self) -> Text {
@@ -42,6 +43,7 @@ pub Problem is Shown {
       :not_one_value(name) => "the query has more than one pair for {name}, or an item or a field"
       :not_in_style(name) => "the query has a pair for {name} that isn't an item in that list style"
       :repeated_index(name) => "the list {name} has two items at one index"
+      :ambiguous_template => "a template with two open slots in one segment can't be matched"
     }
   }
 }

@@ -4,7 +4,7 @@ import ./path { LinkPath, Piece, check_segment, plain_of, spelling_of, without_s
 import ./problem { Problem }
 
 // A path is split into segments before any slot is filled, so no value can add one.
-pub type Template { segments: List<List<Token>>, ends_with_slash: Bool }
+pub type Template { internal segments: List<List<Token>>, internal ends_with_slash: Bool }
 
 pub type Token = slot(name: Text) | piece(Piece)
 

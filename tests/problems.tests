@@ -59,4 +59,6 @@ test "a refused read repeats nothing from the link" {
     == "the query has a pair for f that isn't an item in that list style"
 
   expect refusal(() => link.read_list("t", :indexed)) == "the list t has two items at one index"
+  expect refusal(() => link.match_template(link, Template.parse(`{a}-{b}`)))
+    == "a template with two open slots in one segment can't be matched"
 }
