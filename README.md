@@ -2,7 +2,8 @@
 
 A Stet package that builds URLs from their parts. Start from a base, append segments, fill named
 slots and set query values. Each part is encoded by its own rules, and the result is written as an
-absolute URL or as the shortest relative link from a page.
+absolute URL or as the shortest relative link from a page. The links that come back can be followed
+and read.
 
 Add it to a program with `stet add PATH/TO/THIS/FOLDER web/linkparts`, and then:
 
@@ -34,6 +35,42 @@ The package doesn't guard against a proxy that decodes a path and then parses it
 segments `..?x`, `..#x`, `/` and `./` are accepted and encoded, and such a proxy would climb on the
 first two, and take the last two for the folder itself.
 
+## Following links
+
+A client that pages through an API follows each next link inside the API's base, so its token goes
+nowhere else. demo/paging.stet has this code. If the server might never stop, limit the pages too.
+
+```stet
+data Page { items: List<Text>, next: Text? }
+
+// `get` sends the client's token with each request.
+fn all_issues(api: Link, get: fn(Link) -> Page) -> List<Text> {
+  var link = api.segment("issues"), issues = List<Text>()
+  loop {
+    page = get(link)
+    issues.extend(page.items)
+    next = page.next else return issues  // Such as ?page=3.
+    link = link.follow_inside(next, api)
+  }
+}
+
+// Reads the id from a response's Location, such as /v2/users/7.
+fn user_id(api: Link, request: Link, location: Str) -> Text? {
+  link = request.follow_inside(location, api)
+  slots = try link.match_template(api, Template.parse(`users/{id}`))
+  slots["id"]
+}
+```
+
+**Following without a base can lead anywhere.** `follow` goes wherever the reference says, as
+`//evil.example` or `/admin` does, so use `follow_inside` for any request that carries a secret.
+
+A link is *inside* a base if all of these hold. Queries and fragments don't count.
+- It has the base's scheme, host and port, and either no user or the base's.
+- Its path begins with the base's segments, each compared after decoding. The base's trailing slash
+  makes no difference.
+- No later segment, once decoded, has `..` as a whole part, as `..%2Fadmin` and `..;` do.
+
 ## Calls
 
 Each call returns a new value, so a base or a template can be used again. A call that's refused
@@ -52,6 +89,13 @@ fails with a `Problem`, which prints as a sentence.
 | `without(name)`, `without_query()`, `without_fragment()` | Removes that part. |
 | `text()` | Returns the absolute URL. |
 | `relative_to(page)` | Returns the shortest reference from a page: `../a`, `/a`, `?q`, `#top`, `//host/a`, the whole URL, or an empty text for the page itself. |
+| `follow(reference)` | Returns the link that RFC 3986 resolves a reference to, repaired and refused as a base is. It refuses one that begins with `///`. |
+| `is_inside(base)`, `follow_inside(reference, base)` | Tells whether a link is inside a base, and follows a reference only if the result is. |
+| `scheme()`, `host()`, `port()` | Returns that part. The port is none if the link names none. |
+| `read_segments()`, `read_pairs()`, `read_fragment()` | Returns that part, decoded. A trailing slash is a last, empty segment. A `Pair` has a `key`, and a `value` that's none for a bare key. The fragment is none if there's no `#`. |
+| `read_value(name)` | Returns a name's one value, as `:text(text)`, `:flag` for a bare name, or `:absent`. It refuses more than one pair. |
+| `read_list(name, style)` | Returns a name's texts in order, or none if it's absent. |
+| `match_template(base, template)` | Returns a Map of each open slot's decoded value, or none if the link isn't inside the base or the template couldn't give its path. It refuses a template with two open slots in one segment. |
 
 ## Query values
 
@@ -87,6 +131,20 @@ from 0 and refuses to use an index twice, so pass all of a name's items in one l
 
 Pass a date or a decimal as text, or give a type of your own a `QueryValue` line, as
 tests/records.tests does.
+
+## Reading
+
+A read decodes once. A `+` is a space only in the query, and a `%` that begins no escape is itself.
+A read that would return something that isn't UTF-8 is refused, but the link's other reads still
+work.
+
+A name's pairs are those that `set` would replace, and one that doesn't fit the read is refused, and
+never skipped. So `page` can't be read from `page[size]=5`, and the field is read as `page[size]`.
+
+In a list, a bare name adds no item, so alone it's an empty list. The comma, space and pipe styles
+split each of the name's values after decoding. Indexed items come in their indexes' numerical
+order, with gaps closed. An index is digits with no leading zero, of any size, and a repeated one is
+refused.
 
 ## What's proved
 
