@@ -170,7 +170,7 @@ pub fn Link.relative_to(self, page: Link) -> Text {
 
   before_fragment = if @origin != page.origin {
     proof splitting.splits_back(Components { ..own, scheme: none })
-    "//" + @origin.authority() + @path.text() + @query.text()
+    @origin.text_without_scheme() + @path.text() + @query.text()
   } else if @path == page.path and @query == page.query {
     proof splitting.splits_back(Components { ..on_same_host, path: "", query: none })
     ""
@@ -283,7 +283,7 @@ fn Link.fragment_text(self) -> Text {
 internal spec fn Link.components(self) -> Components {
   Components {
     scheme: some(@origin.scheme.bytes),
-    authority: some(@origin.authority().bytes),
+    authority: some(@origin.written_authority()),
     path: "/" + @path.segments.join("/"),
     query: @query.component(),
     fragment: if @anchor is some(anchor) { some(anchor.bytes) } else { none },

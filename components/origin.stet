@@ -1,6 +1,6 @@
 // The part of a link before its path, which nothing changes once it has been parsed.
 import url
-import ../spec/reader { implied_port, is_undivided, port_of }
+import ../spec/reader { host_of, implied_port, is_undivided, port_of, user_of }
 import ./problem { Problem }
 
 // The user includes any password. The port is none if it's the scheme's default.
@@ -25,7 +25,7 @@ table default_port(scheme: Str) -> u16? {
 pub fn Origin.from_parts(parts: url.Parts) -> Origin fails Problem {
   proved require url.is_split_at_delimiters(parts)
   claim if succeeds {
-    port_of(result.authority())
+    port_of(result.written_authority())
       == if parts.port is some(port) and implied_port(result.scheme) != some(Int(port)) {
         some(signed_decimal(port))
       } else {
@@ -58,13 +58,45 @@ pub fn Origin.is_inside(self, base: Origin) -> Bool {
     and (@user is none or @user == base.user)
 }
 
-// The host, with the user before it and the port after it if there are any.
-pub fn Origin.authority(self) -> Text {
-  var authority = ""
-  if @user is some(user) { authority.add("{user}@") }
-  authority.add(@host)
-  if @port is some(port) { authority.add(":{port}") }
-  authority
+pub fn Origin.text_without_scheme(self) -> Text {
+  claim result == "//" + @written_authority()
+
+  var text = "//"
+  @write_authority(edit text)
+  text
 }
 
-pub fn Origin.text(self) -> Text { "{@scheme}://{@authority()}" }
+pub fn Origin.text(self) -> Text {
+  claim result == @scheme + "://" + @written_authority()
+
+  var text = "{@scheme}://"
+  @write_authority(edit text)
+  text
+}
+
+// The authority is the host, with the user before it and the port after it if there are any.
+fn Origin.write_authority(self, edit text: Text) {
+  claim text == old text + @written_authority()
+
+  if @user is some(user) {
+    text.add(user)
+    text.push('@')
+  }
+
+  text.add(@host)
+  if @port is some(port) {
+    text.push(':')
+    text.add_int(port)
+  }
+}
+
+// What a reader should find between the `//` and the path.
+pub spec fn Origin.written_authority(self) -> [u8] {
+  claim is_undivided(result) and host_of(result) == @host
+  claim user_of(result) == if @user is some(user) { some(user.bytes) } else { none }
+  claim port_of(result) == if @port is some(port) { some(signed_decimal(port)) } else { none }
+
+  (if @user is some(user) { user.bytes + "@" } else { [] })
+    + @host.bytes
+    + (if @port is some(port) { ":" + signed_decimal(port) } else { [] })
+}

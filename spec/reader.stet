@@ -36,8 +36,20 @@ pub spec fn cut_authority(text: [u8]) -> ([u8]?, [u8]) {
 // The digits after an authority's host (section 3.2.3). A colon in the user or in an IPv6 address
 // doesn't begin a port.
 pub spec fn port_of(authority: [u8]) -> [u8]? {
-  after = authority.cut_last(':').1 else return none
+  colon = authority.find_last(':') else return none
+  after = authority[colon + 1..]
   if after.has('@') or after.has(']') { none } else { some(after) }
+}
+
+// What comes before an authority's `@`, with any password (section 3.2.1).
+pub spec fn user_of(authority: [u8]) -> [u8]? {
+  (before, after) = authority.cut('@')
+  if after is none { none } else { some(before) }
+}
+
+pub spec fn host_of(authority: [u8]) -> [u8] {
+  host_and_port = authority.cut('@').1 else authority
+  host_and_port[..host_and_port.size - marked(":", port_of(host_and_port), "").size]
 }
 
 // The port that a client connects to if the URL names none, from IANA's registry.
