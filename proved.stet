@@ -6,14 +6,16 @@ import ./components/path { is_data, without_slash }
 import ./components/query { is_in_place }
 import ./components/template { are_read_from, is_ready, is_written_as, tokens_of, with_value }
 import ./linkparts { Link, ListStyle, QueryValue, Record, Template, Value }
+import ./proofs/dots
 import ./proofs/escapes
 import ./proofs/nesting
 import ./proofs/shortness
 import ./proofs/splitting
+import ./spec/finding { lies_inside }
 import ./spec/reader {
-  Components, decoded, follow, has_pair_for, implied_port, is_dot_segment, marked, other_pairs,
-  pairs_for, pairs_in, params_of, params_under, port_of, port_reached, resolve, segments_of, split,
-  stays_inside,
+  Components, climbs, decoded, host_of, follow, has_pair_for, implied_port, is_dot_segment, marked,
+  other_pairs, pairs_for, pairs_in, params_of, params_under, port_of, port_reached, resolve,
+  segments_of, split, stays_inside,
 }
 import ./spec/spelling {
   has_free_indexes, inner_key, is_absent, is_empty, is_writable, params_for, separator_of, text_of,
@@ -474,4 +476,56 @@ pub proof fn no_shorter_link_resolves_to_it(target: Link, page: Link, reference:
 
   splitting.joins_back(reference)
   shortness.reference_floor(page.components(), split(reference), target.components())
+}
+
+// ## Staying inside a base
+
+pub proof fn inside_is_as_a_reader_finds_it(link: Link, base: Link) {
+  claim link.is_inside(base) == lies_inside(link.text(), base.text())
+}
+
+pub proof fn a_followed_link_never_leaves_its_base(page: Link, reference: Str, base: Link) {
+  claim if page.follow_inside(reference, base) returns reached {
+    lies_inside(reached.text(), base.text())
+  }
+}
+
+// Returns what `follow` and `follow_inside` gave.
+pub fn only_a_link_outside_is_refused(page: Link, reference: Str, base: Link) -> (Link?, Link?) {
+  claim result.1
+    == if result.0 is some(reached) and reached.is_inside(base) { result.0 } else { none }
+
+  anywhere = some(page.follow(reference)) catch _ { none }
+  inside = some(page.follow_inside(reference, base)) catch _ { none }
+  (anywhere, inside)
+}
+
+// A token goes only to the base's server, and there no step leads up from the base's path, even if
+// the server decodes the path before it splits it.
+pub proof fn a_token_stays_with_its_api(page: Link, reference: Str, base: Link) {
+  claim if page.follow_inside(reference, base) returns reached {
+    reached.scheme() == base.scheme()
+      and reached.host() == base.host()
+      and port_reached(reached.text()) == port_reached(base.text())
+      and every segment in added_segments(base.text(), reached.text()) {
+        not decoded(segment).parts('/').has("..")
+      }
+  }
+
+  a_followed_link_never_leaves_its_base(page, reference, base)
+  prove every plain: [u8] { climbs(plain) or not plain.parts('/').has("..") } by {
+    dots.a_parent_between_slashes_climbs(plain)
+  }
+}
+
+// ## Reading
+
+pub proof fn the_origin_is_read_as_it_is_written(link: Link) {
+  spec parts = split(link.text())
+
+  claim parts.scheme == some(link.scheme().bytes)
+  claim parts.authority is some(authority)
+    and host_of(authority) == link.host()
+    and port_of(authority)
+      == if link.port() is some(port) { some(signed_decimal(port)) } else { none }
 }

@@ -3,6 +3,7 @@ import url
 import ../proofs/dots
 import ../proofs/escapes
 import ../proofs/splitting
+import ../spec/finding { is_path_inside }
 import ../spec/reader {
   climbs, decoded, is_dot_segment, is_undivided, pchar, stays_inside, unreserved,
 }
@@ -169,10 +170,18 @@ fn is_edge(plain: [u8], at: Int) -> Bool { plain.get(at) is none | some('/' | '\
 
 // Whether the path begins with the base's segments, and no later one could climb out of them.
 pub fn LinkPath.is_inside(self, base: LinkPath) -> Bool {
+  claim result == is_path_inside(@segments, base.segments)
+
   count = base.kept_count()
-  count <= @segments.size
-    and decode_alike(@segments[..count], base.segments[..count])
-    and @segments[count..].all(segment => not has_parent_step(segment.percent_decode_lenient()))
+  if @segments.size < count { return false }
+
+  for at, segment in @segments {
+    plain = decode_bytes(segment)
+    if at < count and plain != decode_bytes(base.segments[at]) { return false }
+    if at >= count and has_parent_step(plain) { return false }
+  }
+
+  true
 }
 
 // Counts the segments that stay when another is appended.
@@ -182,9 +191,12 @@ pub fn LinkPath.kept_count(self) -> Size {
   if @segments.last() == "" { @segments.size - 1 } else { @segments.size }
 }
 
-fn decode_alike(left: [Text], right: [Text]) -> Bool {
-  left.map(segment => segment.percent_decode_lenient())
-    == right.map(segment => segment.percent_decode_lenient())
+// The result needn't be UTF-8.
+fn decode_bytes(segment: Str) -> List<u8> {
+  claim result == decoded(segment)
+
+  proof url.percent_decoded_matches_spec(segment)
+  segment.percent_decode_lenient()
 }
 
 pub fn LinkPath.text(self) -> Text {

@@ -44,3 +44,19 @@ pub proof fn a_parent_step_climbs(plain: [u8], at: Int) {
     if end < at { a_parent_step_climbs(plain[end + 1..], at - end - 1) }
   }
 }
+
+pub proof fn a_parent_between_slashes_climbs(plain: [u8]) {
+  claim if plain.parts('/').has("..") { climbs(plain) }
+
+  if plain.parts('/').has("..") {
+    a_parent_step_climbs(plain, first_parent_between_slashes(plain))
+  }
+}
+
+spec fn first_parent_between_slashes(plain: [u8]) -> Int {
+  decreases plain.size
+  claim if plain.parts('/').has("..") { is_parent_step_at(plain, result) }
+
+  end = plain.find('/') else return 0
+  if plain[..end] == ".." { 0 } else { end + 1 + first_parent_between_slashes(plain[end + 1..]) }
+}
