@@ -22,7 +22,7 @@ import ./proofs/shortness
 import ./proofs/splitting
 import ./proofs/walking
 import ./spec/reader {
-  Components, follow, pairs_in, params_of, recompose, segments_of, split, without_blanks,
+  Components, decoded, follow, pairs_in, params_of, recompose, segments_of, split, without_blanks,
 }
 import ./spec/spelling { has_free_indexes, is_writable, params_for }
 
@@ -238,6 +238,9 @@ pub fn Link.port(self) -> u16? { @origin.port }
 //
 // Like each of these reads, it fails if what it would return isn't UTF-8.
 pub fn Link.read_segments(self) -> List<Text> fails Problem {
+  claim succeeds == every segment in @path.segments { is_utf8(decoded(segment)) }
+  claim if succeeds { result == @path.segments.map(segment => decoded(segment)) }
+
   @path.segments.map(segment => decode(segment))
 }
 

@@ -5,13 +5,13 @@ import ./components/pairs { stand_for }
 import ./components/path { is_data, without_slash }
 import ./components/query { is_in_place }
 import ./components/template { are_read_from, is_ready, is_written_as, tokens_of, with_value }
-import ./linkparts { Link, ListStyle, QueryValue, Record, Template, Value }
+import ./linkparts { Link, ListStyle, Pair, QueryValue, Record, Template, Value }
 import ./proofs/dots
 import ./proofs/escapes
 import ./proofs/nesting
 import ./proofs/shortness
 import ./proofs/splitting
-import ./spec/finding { lies_inside }
+import ./spec/finding { are_utf8, as_params, has_one_value, is_value_in, lies_inside }
 import ./spec/reader {
   Components, climbs, decoded, host_of, follow, has_pair_for, implied_port, is_dot_segment, marked,
   other_pairs, pairs_for, pairs_in, params_of, params_under, port_of, port_reached, resolve,
@@ -528,4 +528,87 @@ pub proof fn the_origin_is_read_as_it_is_written(link: Link) {
     and host_of(authority) == link.host()
     and port_of(authority)
       == if link.port() is some(port) { some(signed_decimal(port)) } else { none }
+}
+
+pub fn segments_are_read_decoded(link: Link) -> List<Text> {
+  spec plains = segments_of(link.text()).map(segment => decoded(segment))
+
+  claim succeeds == every plain in plains { is_utf8(plain) }
+  claim if succeeds { result == plains }
+
+  link.read_segments()
+}
+
+pub fn pairs_are_read_decoded(link: Link) -> List<Pair> {
+  spec params = params_of(pairs_in(link.text()))
+
+  claim succeeds == are_utf8(params)
+  claim if succeeds { as_params(result) == params }
+
+  link.read_pairs()
+}
+
+pub fn a_fragment_is_read_decoded(link: Link) -> Text? {
+  spec written = split(link.text()).fragment
+
+  claim succeeds == is_utf8(decoded(written else []))
+  claim if succeeds { (result is none) == (written is none) }
+  claim if succeeds { (result else "") == decoded(written else []) }
+
+  link.read_fragment()
+}
+
+pub fn one_value_is_read_from_its_only_pair(link: Link, name: Str) -> Value {
+  spec params = params_of(pairs_for(pairs_in(link.text()), name))
+
+  claim succeeds == (name != "" and are_utf8(params) and has_one_value(params, name))
+  claim if succeeds { is_value_in(result, params) }
+
+  link.read_value(name)
+}
+
+// ## Reading back
+
+// The decoded segments that a link keeps when more are appended.
+spec fn kept_plains(address: [u8]) -> [[u8]] {
+  without_slash(segments_of(address)).map(segment => decoded(segment))
+}
+
+pub fn a_segment_is_read_back(link: Link, value: Str) -> List<Text> {
+  spec before = kept_plains(link.text())
+
+  claim if link.text() returns _ and stays_inside(value) and before.all(plain => is_utf8(plain)) {
+    succeeds
+  }
+
+  claim if succeeds { result == before + [value.bytes] }
+
+  link.segment(value).read_segments()
+}
+
+pub fn segments_are_read_back(link: Link, names: [Str]) -> List<Text> {
+  spec before = kept_plains(link.text())
+
+  require names.size > 0
+  claim if names.all(name => stays_inside(name)) and before.all(plain => is_utf8(plain)) {
+    succeeds
+  }
+
+  claim if succeeds { result == before + names.map(name => name.bytes) }
+
+  link.segments(names).read_segments()
+}
+
+pub fn a_text_is_read_back(link: Link, name: Str, text: Str, style: ListStyle) -> Value {
+  require name != ""
+  claim succeeds and result == :text(text)
+
+  link.set(name, text, style).read_value(name)
+}
+
+pub fn a_fragment_is_read_back(link: Link, value: Str) -> Text? {
+  claim succeeds and result == value
+
+  proof escapes.decodes_back(value, kept_in_fragment)
+  link.fragment(value).read_fragment()
 }

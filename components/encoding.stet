@@ -1,4 +1,6 @@
 // The characters that each component leaves unencoded, and how one is decoded.
+import url
+import ../spec/reader { decoded, form_decoded }
 import ./problem { Problem }
 
 // Only the unreserved ones, since APIs give meanings to the others, as in /books/7:delete.
@@ -20,5 +22,11 @@ fn unreserved_and(others: Str) -> AsciiSet {
 // Decodes each escape once, and keeps a `%` that begins none. It refuses what isn't UTF-8, since
 // replacing those bytes would make different values read as the same.
 pub fn decode(written: Str, plus_is_space: Bool = false) -> Text fails Problem {
+  spec plain = if plus_is_space { form_decoded(written) } else { decoded(written) }
+
+  claim succeeds == is_utf8(plain)
+  claim if succeeds { result == plain }
+
+  proof url.percent_decoded_matches_spec(written)
   written.percent_decode_lenient(plus_is_space).into_text() else fail :not_utf8
 }

@@ -1,4 +1,6 @@
 // Reads values back from the percent-encoded pairs of a query.
+import ../spec/finding { are_utf8, as_params, has_one_value, is_value_in }
+import ../spec/reader { pairs_for, params_of, without_blanks }
 import ./encoding { decode }
 import ./pairs { ListStyle }
 import ./problem { Problem }
@@ -10,10 +12,20 @@ pub data Pair { key: Text, value: Text? }
 
 // A blank, as in `a&&b`, isn't a pair.
 pub fn all_pairs(query: [Text]) -> List<Pair> fails Problem {
-  query.filter(written => not written.is_empty()).map(written => decode_pair(written))
+  spec params = params_of(without_blanks(query))
+
+  claim succeeds == are_utf8(params)
+  claim if succeeds { as_params(result) == params }
+
+  decode_pairs(query.filter(written => not written.is_empty()))
 }
 
 pub fn one_value(query: [Text], name: Str) -> Value fails Problem {
+  spec params = params_of(pairs_for(without_blanks(query), name))
+
+  claim succeeds == (name != "" and are_utf8(params) and has_one_value(params, name))
+  claim if succeeds { is_value_in(result, params) }
+
   match pairs_named(query, name) {
     [] => :absent
     [pair] if pair.key == name => if pair.value is some(text) { :text(text) } else { :flag }
@@ -79,8 +91,23 @@ fn is_index(text: Str) -> Bool {
 
 // The pairs that setting the name would replace. The others needn't be UTF-8.
 fn pairs_named(query: [Text], name: Str) -> List<Pair> fails Problem {
+  spec params = params_of(pairs_for(without_blanks(query), name))
+
+  claim succeeds == (name != "" and are_utf8(params))
+  claim if succeeds { as_params(result) == params }
+
   if name.is_empty() { fail :empty_name }
-  query.filter(written => belongs_to(written, name)).map(written => decode_pair(written))
+
+  named = query.filter(written => belongs_to(written, name))
+  prove named == pairs_for(without_blanks(query), name)
+  decode_pairs(named)
+}
+
+fn decode_pairs(pairs: [Text]) -> List<Pair> fails Problem {
+  claim succeeds == are_utf8(params_of(pairs))
+  claim if succeeds { as_params(result) == params_of(pairs) }
+
+  pairs.map(decode_pair)
 }
 
 fn decode_pair(written: Str) -> Pair fails Problem {
