@@ -8,10 +8,13 @@ import ./components/template { are_read_from, is_ready, is_written_as, tokens_of
 import ./linkparts { Link, ListStyle, Pair, QueryValue, Record, Template, Value }
 import ./proofs/dots
 import ./proofs/escapes
+import ./proofs/listing
 import ./proofs/nesting
 import ./proofs/shortness
 import ./proofs/splitting
-import ./spec/finding { are_utf8, as_params, has_one_value, is_value_in, lies_inside }
+import ./spec/finding {
+  are_texts_of, are_utf8, as_params, has_one_value, is_list, is_value_in, items_in, lies_inside,
+}
 import ./spec/reader {
   Components, climbs, decoded, host_of, follow, has_pair_for, implied_port, is_dot_segment, marked,
   other_pairs, pairs_for, pairs_in, params_of, params_under, port_of, port_reached, resolve,
@@ -567,6 +570,17 @@ pub fn one_value_is_read_from_its_only_pair(link: Link, name: Str) -> Value {
   link.read_value(name)
 }
 
+pub fn a_list_is_read_from_all_its_pairs(link: Link, name: Str, style: ListStyle) -> List<Text>? {
+  spec params = params_of(pairs_for(pairs_in(link.text()), name))
+  spec items = items_in(params, name)
+
+  claim succeeds == (name != "" and are_utf8(params) and is_list(items, name, style))
+  claim if succeeds { (result is none) == (params.size == 0) }
+  claim if succeeds and result is some(texts) { are_texts_of(texts, items, name, style) }
+
+  link.read_list(name, style)
+}
+
 // ## Reading back
 
 // The decoded segments that a link keeps when more are appended.
@@ -604,6 +618,23 @@ pub fn a_text_is_read_back(link: Link, name: Str, text: Str, style: ListStyle) -
   claim succeeds and result == :text(text)
 
   link.set(name, text, style).read_value(name)
+}
+
+pub fn a_list_is_read_back(
+  link: Link,
+  name: Str,
+  texts: List<Text>,
+  style: ListStyle,
+) -> List<Text>? {
+  claim if link.set(name, texts, style) returns _ { succeeds }
+  claim if succeeds { result == some(texts) }
+
+  changed = link.set(name, texts, style)
+  spec value = converted(texts)
+  prove value is :list(items) and items.map(item => text_of(item)) == texts
+  prove params_of(pairs_for(changed.query_pairs(), name)) == params_for(name, value, style, [])
+  proof if value is :list(items) { listing.reads_back(name, items, style) }
+  changed.read_list(name, style)
 }
 
 pub fn a_fragment_is_read_back(link: Link, value: Str) -> Text? {

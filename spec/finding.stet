@@ -1,9 +1,11 @@
 // What a caller should find in a link that came back, written from README.md. The claims use these
 // definitions, and the code doesn't.
 import ../components/lookup { Pair }
+import ../components/pairs { ListStyle }
 import ../components/path { without_slash }
 import ../components/value { Value }
 import ./reader { Param, climbs, decoded, host_of, port_reached, segments_of, split, user_of }
+import ./spelling { inner_key, separator_of }
 
 pub spec fn lies_inside(address: [u8], base: [u8]) -> Bool {
   own = split(address).authority else []
@@ -44,5 +46,52 @@ pub spec fn is_value_in(value: Value, params: [Param]) -> Bool {
     :flag => params.size == 1 and params[0].value is none
     :text(text) => params.size == 1 and params[0].value == some(text.bytes)
     :list(_) | :record(_) => false
+  }
+}
+
+// A name's params, less its bare names.
+pub spec fn items_in(params: [Param], name: [u8]) -> [Param] {
+  params.filter(param => param.key != name or param.value is not none)
+}
+
+// The number after the name's bracket, if the key is an indexed item's.
+pub spec fn index_of(key: [u8], name: [u8]) -> Int {
+  if key.size < name.size + 2 { 0 } else { value_of_digits(key[name.size + 1..key.size - 1], 10) }
+}
+
+// Whether the style writes an item this way.
+pub spec fn is_item(param: Param, name: [u8], style: ListStyle) -> Bool {
+  param.value is not none
+    and param.key == match style {
+      :indexed => inner_key(name, signed_decimal(index_of(param.key, name)))
+      :brackets => name + "[]"
+      :repeat | :comma | :space | :pipe => name
+    }
+}
+
+pub spec fn is_list(items: [Param], name: [u8], style: ListStyle) -> Bool {
+  (every item in items { is_item(item, name, style) })
+    and (style != :indexed or items.all_distinct(item => index_of(item.key, name)))
+}
+
+// Counts the items that have a smaller index.
+pub spec fn rank_of(items: [Param], name: [u8], index: Int) -> Int {
+  claim 0 <= result <= items.size
+
+  items.count(item => index_of(item.key, name) < index)
+}
+
+pub spec fn are_texts_of(texts: [[u8]], items: [Param], name: [u8], style: ListStyle) -> Bool {
+  if style == :indexed {
+    return texts.size == items.size and every item in items {
+      texts.get(rank_of(items, name, index_of(item.key, name))) == item.value
+    }
+  }
+
+  values = items.map(item => item.value else [])
+  if separator_of(style) is some(separator) {
+    texts == values.flat_map(value => value.parts(separator))
+  } else {
+    texts == values
   }
 }
