@@ -295,3 +295,6 @@ internal spec fn Link.components(self) -> Components {
 
 // The pairs that a reader should find in its query.
 internal spec fn Link.query_pairs(self) -> [[u8]] { without_blanks(@query.pairs) }
+
+// The segments that a reader should find in its path.
+internal spec fn Link.written_segments(self) -> [[u8]] { @path.segments }

@@ -2,16 +2,22 @@
 import url
 import ./components/encoding { kept_in_fragment }
 import ./components/pairs { stand_for }
-import ./components/path { is_data, without_slash }
+import ./components/path { is_data, plain_of, without_slash }
 import ./components/query { is_in_place }
-import ./components/template { are_read_from, is_ready, is_written_as, tokens_of, with_value }
+import ./components/template {
+  are_read_from, is_ready, is_written_as, pieces_in, tokens_of, with_value,
+}
 import ./linkparts { Link, ListStyle, Pair, QueryValue, Record, Template, Value }
 import ./proofs/dots
 import ./proofs/escapes
 import ./proofs/listing
 import ./proofs/nesting
 import ./proofs/shortness
+import ./proofs/slots
 import ./proofs/splitting
+import ./spec/filling {
+  fills_as, is_filled_with, gives_segments, has_slot, is_ambiguous, is_part_of,
+}
 import ./spec/finding {
   are_texts_of, are_utf8, as_params, has_one_value, is_list, is_value_in, items_in, lies_inside,
 }
@@ -581,6 +587,34 @@ pub fn a_list_is_read_from_all_its_pairs(link: Link, name: Str, style: ListStyle
   link.read_list(name, style)
 }
 
+// ## Matching
+
+pub fn a_link_matches_if_the_template_could_give_it(
+  link: Link,
+  base: Link,
+  template: Template,
+) -> Map<Text, Text>? {
+  spec segments = segments_of(link.text())
+  spec base_segments = segments_of(base.text())
+
+  claim fails == is_ambiguous(template)
+  claim if succeeds and result is some(found) {
+    link.is_inside(base)
+      and gives_segments(template, found, base_segments, segments)
+      and every name: Text { found.has(name) == has_slot(template, name) }
+  }
+
+  claim if succeeds and link.is_inside(base) {
+    every values: Map<Text, Text> {
+      if gives_segments(template, values, base_segments, segments) {
+        result is some(found) and is_part_of(found, values)
+      }
+    }
+  }
+
+  link.match_template(base, template)
+}
+
 // ## Reading back
 
 // The decoded segments that a link keeps when more are appended.
@@ -611,6 +645,52 @@ pub fn segments_are_read_back(link: Link, names: [Str]) -> List<Text> {
   claim if succeeds { result == before + names.map(name => name.bytes) }
 
   link.segments(names).read_segments()
+}
+
+pub fn slot_values_are_read_back(
+  base: Link,
+  template: Template,
+  values: Map<Text, Text>,
+) -> Map<Text, Text>? {
+  claim if succeeds {
+    result is some(found) and is_part_of(found, values) and is_part_of(values, found)
+  }
+
+  filled = fill_all(template, values)
+  link = base.append(filled)
+  prove every at, tokens in tokens_of(template) {
+    is_ready(tokens_of(filled)[at])
+      and fills_as(tokens, values, plain_of(pieces_in(tokens_of(filled)[at])))
+  } by {
+    slots.filling_gives_its_text(tokens_of(filled)[at], tokens, values)
+  }
+
+  prove link.is_inside(base)
+  prove gives_segments(template, values, base.written_segments(), link.written_segments())
+  link.match_template(base, template)
+}
+
+fn fill_all(template: Template, values: Map<Text, Text>) -> Template {
+  claim if succeeds { is_filled_with(result, template, values) }
+  claim if succeeds {
+    every name, value in values { value != "" and has_slot(template, name) }
+  }
+
+  var filled = template
+  var done = Map<Text, Text>()
+  for name, value in values {
+    invariant is_filled_with(filled, template, done)
+    invariant every other: Text {
+      done.get(other) == if _rest.has(other) { none } else { values.get(other) }
+    }
+
+    invariant every other, text in done { text != "" and has_slot(template, other) }
+
+    filled = filled.fill(name, value)
+    done[name] = value
+  }
+
+  filled
 }
 
 pub fn a_text_is_read_back(link: Link, name: Str, text: Str, style: ListStyle) -> Value {
