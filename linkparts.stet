@@ -18,6 +18,7 @@ import ./components/reference { first_part }
 import ./components/relative { shortest_path }
 import ./components/template as templates
 import ./components/value as values
+import ./proofs/completing { completed }
 import ./proofs/shortness
 import ./proofs/splitting
 import ./proofs/walking
@@ -212,7 +213,17 @@ pub fn Link.is_inside(self, base: Link) -> Bool {
 // Completes a reference with what it takes from the page (RFC 3986, section 5.2.2). It's parsed
 // only afterward, since the page's scheme decides which hosts are valid. Its dot segments are left
 // for `parse` too, so that a `..` can't hide a character that a base would be refused for.
-fn Link.address_of(self, reference: Str) -> Text {
+internal fn Link.address_of(self, reference: Str) -> Text {
+  spec page = @components()
+  spec whole = completed(page, @path.segments, split(reference))
+
+  claim result == recompose(whole) and split(result) == whole
+  claim follow(page, split(result)) == follow(page, split(reference))
+
+  proof splitting.joins_as_rooted_path(@path.segments)
+  proof splitting.joins_back(reference)
+  proof completing.splits_as_completed(page, @path.segments, reference)
+  proof completing.leads_to_the_same_place(page, @path.segments, reference)
   inherited = match first_part(reference) {
     :scheme => ""
     :authority => @origin.scheme + ":"

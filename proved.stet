@@ -24,7 +24,7 @@ import ./spec/finding {
 import ./spec/reader {
   Components, climbs, decoded, host_of, follow, has_pair_for, implied_port, is_dot_segment, marked,
   other_pairs, pairs_for, pairs_in, params_of, params_under, port_of, port_reached, resolve,
-  segments_of, split, stays_inside,
+  segments_of, split, stays_inside, walk,
 }
 import ./spec/spelling {
   has_free_indexes, inner_key, is_absent, is_empty, is_writable, params_for, separator_of, text_of,
@@ -74,6 +74,14 @@ pub proof fn a_base_keeps_its_query_and_fragment(address: Str) {
   claim if Link.parse(address) returns link {
     split(link.text()).query == repaired(address).url_query()
       and split(link.text()).fragment == repaired(address).url_fragment()
+  }
+}
+
+pub proof fn a_base_keeps_its_path(address: Str) {
+  spec path = repaired(address).url_path()
+
+  claim if Link.parse(address) returns link {
+    segments_of(link.text()) == if path == "" { [""] } else { walk(path[1..].parts('/')) }
   }
 }
 
@@ -485,6 +493,22 @@ pub proof fn no_shorter_link_resolves_to_it(target: Link, page: Link, reference:
 
   splitting.joins_back(reference)
   shortness.reference_floor(page.components(), split(reference), target.components())
+}
+
+// ## Following
+
+pub proof fn a_references_address_leads_where_it_does(page: Link, reference: Str) {
+  claim split(page.address_of(reference)).scheme is not none
+  claim resolve(page.text(), page.address_of(reference)) == resolve(page.text(), reference)
+}
+
+// Returns what `follow` gave, and what `parse` gave for that address.
+pub fn a_reference_is_followed_to_its_address(page: Link, reference: Str) -> (Link?, Link?) {
+  claim result.0 == result.1
+
+  followed = some(page.follow(reference)) catch _ { none }
+  parsed = some(Link.parse(page.address_of(reference.trim()))) catch _ { none }
+  (followed, parsed)
 }
 
 // ## Staying inside a base

@@ -1,11 +1,13 @@
 // The path of a link.
 import url
+import ../proofs/completing { folder_of }
 import ../proofs/dots
 import ../proofs/escapes
+import ../proofs/resolving
 import ../proofs/splitting
 import ../spec/finding { is_path_inside }
 import ../spec/reader {
-  climbs, decoded, is_dot_segment, is_undivided, pchar, stays_inside, unreserved,
+  climbs, decoded, is_dot_segment, is_undivided, pchar, stays_inside, unreserved, walk,
 }
 import ./encoding { kept_in_segment, kept_in_template }
 import ./problem { Problem }
@@ -37,7 +39,10 @@ pub spec fn without_slash(segments: [[u8]]) -> [[u8]] {
 // Reads the path of a parsed URL, which is empty or begins with a slash.
 pub fn LinkPath.parse(written: Str) -> LinkPath {
   proved require not written.has('?') and not written.has('#')
+  claim if written.starts_with("/") { result.segments == walk(written.bytes[1..].parts('/')) }
+  claim if written == "" { result.segments == [""] }
 
+  proof if written.starts_with("/") { resolving.removing_dots_walks(written) }
   resolved = url.remove_dot_segments(written)
   relative = resolved.trim_prefix("/")
   proof dots.removing_dots_adds_nothing(written, '?')
@@ -207,5 +212,7 @@ pub fn LinkPath.text(self) -> Text {
 
 // The path up to its last slash, which is where a relative path begins.
 pub fn LinkPath.folder_text(self) -> Text {
+  claim result == folder_of(@segments)
+
   "/" + @segments[..@segments.size - 1].map(folder => folder + "/").join("")
 }

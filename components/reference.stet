@@ -1,8 +1,12 @@
 // Tells which part of a URL a reference begins with. It takes the earlier parts from its page.
+import ../proofs/completing { first_part_of }
+import ../spec/reader { split }
 
 pub type Part = scheme | authority | rooted_path | relative_path | query | fragment_or_nothing
 
 pub fn first_part(reference: Str) -> Part {
+  claim result == first_part_of(split(reference))
+
   before_fragment = reference.cut('#').0
   before_query = before_fragment.cut('?').0
   if before_fragment.is_empty() { return :fragment_or_nothing }

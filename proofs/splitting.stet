@@ -15,7 +15,7 @@ pub spec fn is_unambiguous(parts: Components) -> Bool {
     and if parts.authority is none {
       is_relative_path(parts.path)
     } else {
-      parts.path.starts_with("/")
+      parts.path == "" or parts.path.starts_with("/")
     }
 }
 
@@ -99,5 +99,12 @@ pub spec fn is_as_split(parts: Components) -> Bool {
 }
 
 pub proof fn joins_back(text: [u8]) {
-  claim recompose(split(text)).size == text.size and is_as_split(split(text))
+  claim recompose(split(text)) == text and is_as_split(split(text))
+}
+
+pub proof fn splits_at_delimiters(text: [u8]) {
+  spec parts = split(text)
+
+  claim is_undivided(parts.scheme else []) and is_undivided(parts.authority else [])
+  claim not parts.path.has('?') and not parts.path.has('#') and not (parts.query else []).has('#')
 }
