@@ -38,7 +38,7 @@ first two, and take the last two for the folder itself.
 ## Following links
 
 A client that pages through an API follows each next link inside the API's base, so its token goes
-nowhere else. demo/paging.stet has this code. If the server might never stop, limit the pages too.
+nowhere else. tests/paging.tests runs this code. If the server might never stop, limit the pages too.
 
 ```stet
 data Page { items: List<Text>, next: Text? }

@@ -1,3 +1,26 @@
+// Pages through an API, as README.md shows it.
+import linkparts { Link, Template }
+
+data Page { items: List<Text>, next: Text? }
+
+// `get` sends the client's token with each request.
+fn all_issues(api: Link, get: fn(Link) -> Page) -> List<Text> {
+  var link = api.segment("issues"), issues = List<Text>()
+  loop {
+    page = get(link)
+    issues.extend(page.items)
+    next = page.next else return issues  // Such as ?page=3.
+    link = link.follow_inside(next, api)
+  }
+}
+
+// Reads the id from a response's Location, such as /v2/users/7.
+fn user_id(api: Link, request: Link, location: Str) -> Text? {
+  link = request.follow_inside(location, api)
+  slots = try link.match_template(api, Template.parse(`users/{id}`))
+  slots["id"]
+}
+
 fn api() -> Link { Link.parse("https://api.example.com/v2") }
 
 // A server with two pages, the second of which has this as its next link.
