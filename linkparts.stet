@@ -19,13 +19,16 @@ import ./components/relative { shortest_path }
 import ./components/template as templates
 import ./components/value as values
 import ./proofs/completing { completed }
+import ./proofs/repairing
 import ./proofs/shortness
 import ./proofs/splitting
 import ./proofs/walking
 import ./spec/reader {
-  Components, decoded, follow, pairs_in, params_of, recompose, segments_of, split, without_blanks,
+  Components, decoded, follow, pairs_in, params_of, recompose, segments_of, segments_reached, split,
+  without_blanks,
 }
 import ./spec/spelling { has_free_indexes, is_writable, params_for }
+import ./spec/tidiness { is_escaped, is_tidy }
 
 pub type Problem = problem.Problem
 pub type ListStyle = pairs.ListStyle
@@ -38,6 +41,7 @@ pub trait QueryValue = values.QueryValue
 
 // An absolute URL. Two links are equal if their texts are.
 pub type Link { origin: Origin, path: LinkPath, query: Query, anchor: Text? }
+  claim is_escaped(@anchor else "")
 
 pub Link is Equal
 
@@ -46,8 +50,32 @@ pub Link is Equal
 //
 // Careful: this trusts its text to say where the link leads, so don't put outside data in it.
 pub fn Link.parse(address: Str) -> Link fails Problem {
+  spec given = url.repair_spec(address.trim(), false, false)
+
+  claim if succeeds {
+    result.components().query == given.url_query()
+      and result.components().fragment == given.url_fragment()
+      and result.written_segments() == segments_reached(given.url_path())
+  }
+
+  // A reader finds the same parts, and an origin's own text is parsed as that origin.
+  claim if succeeds {
+    split(given).query == result.components().query
+      and split(given).fragment == result.components().fragment
+      and split(given).path == given.url_path()
+      and every origin: Origin {
+        if origin.is_written_in(split(given)) { result.origin == origin }
+      }
+  }
+
   repaired = url.repair(address) else fail :malformed_address
   parts = url.parse(repaired) else fail :malformed_address
+  proof if parts.raw_scheme is not none and parts.raw_host is not none {
+    repairing.repairs_to_tidy_parts(address.trim(), parts)
+    repairing.splits_alike(repaired, parts)
+    repairing.finds_its_origin(repaired, parts)
+  }
+
   Link {
     origin: Origin.from_parts(parts),
     path: LinkPath.parse(parts.path),
@@ -133,7 +161,9 @@ pub fn Link.without_query(take self) -> Link { Link { ..self, query: Query.parse
 
 // Sets the part after the #. An empty one leaves a bare #.
 pub fn Link.fragment(take self, value: any Shown) -> Link {
-  Link { ..self, anchor: "{value}".percent_encode(kept_in_fragment) }
+  plain = "{value}"
+  proof repairing.encoding_escapes(plain, kept_in_fragment)
+  Link { ..self, anchor: plain.percent_encode(kept_in_fragment) }
 }
 
 pub fn Link.without_fragment(take self) -> Link { Link { ..self, anchor: none } }
@@ -161,6 +191,7 @@ pub fn Link.relative_to(self, page: Link) -> Text {
 
   claim follow(page.components(), split(result)) == own
   claim result.size == shortness.floor(page.components(), own)
+  claim is_tidy(split(result))
 
   proof splitting.joins_as_rooted_path(@path.segments)
   proof splitting.joins_as_rooted_path(page.path.segments)
@@ -219,6 +250,9 @@ internal fn Link.address_of(self, reference: Str) -> Text {
 
   claim result == recompose(whole) and split(result) == whole
   claim follow(page, split(result)) == follow(page, split(reference))
+  claim if is_tidy(split(reference)) { is_tidy(split(result)) } by {
+    completing.stays_tidy(page, @path.segments, split(reference))
+  }
 
   proof splitting.joins_as_rooted_path(@path.segments)
   proof splitting.joins_back(reference)
@@ -295,6 +329,8 @@ fn Link.fragment_text(self) -> Text {
 
 // What a reader should find in the link's text.
 internal spec fn Link.components(self) -> Components {
+  claim is_tidy(result) by { repairing.steps_join(@path.segments) }
+
   Components {
     scheme: some(@origin.scheme.bytes),
     authority: some(@origin.written_authority()),
@@ -309,3 +345,6 @@ internal spec fn Link.query_pairs(self) -> [[u8]] { without_blanks(@query.pairs)
 
 // The segments that a reader should find in its path.
 internal spec fn Link.written_segments(self) -> [[u8]] { @path.segments }
+
+// The scheme and the authority that a reader should find.
+internal spec fn Link.written_origin(self) -> Origin { @origin }

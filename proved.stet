@@ -12,6 +12,7 @@ import ./proofs/dots
 import ./proofs/escapes
 import ./proofs/listing
 import ./proofs/nesting
+import ./proofs/repairing
 import ./proofs/shortness
 import ./proofs/slots
 import ./proofs/splitting
@@ -24,7 +25,7 @@ import ./spec/finding {
 import ./spec/reader {
   Components, climbs, decoded, host_of, follow, has_pair_for, implied_port, is_dot_segment, marked,
   other_pairs, pairs_for, pairs_in, params_of, params_under, port_of, port_reached, resolve,
-  segments_of, split, stays_inside, walk,
+  segments_of, split, segments_reached, stays_inside,
 }
 import ./spec/spelling {
   has_free_indexes, inner_key, is_absent, is_empty, is_writable, params_for, separator_of, text_of,
@@ -78,10 +79,8 @@ pub proof fn a_base_keeps_its_query_and_fragment(address: Str) {
 }
 
 pub proof fn a_base_keeps_its_path(address: Str) {
-  spec path = repaired(address).url_path()
-
   claim if Link.parse(address) returns link {
-    segments_of(link.text()) == if path == "" { [""] } else { walk(path[1..].parts('/')) }
+    segments_of(link.text()) == segments_reached(repaired(address).url_path())
   }
 }
 
@@ -509,6 +508,27 @@ pub fn a_reference_is_followed_to_its_address(page: Link, reference: Str) -> (Li
   followed = some(page.follow(reference)) catch _ { none }
   parsed = some(Link.parse(page.address_of(reference.trim()))) catch _ { none }
   (followed, parsed)
+}
+
+// Equal texts make equal links, by the first law. That `follow` accepts the link is only tested.
+pub proof fn a_relative_link_is_followed_to_its_target(target: Link, page: Link) {
+  claim if target.relative_to(page) returns reference and page.follow(reference) returns reached {
+    reached.text() == target.text()
+  }
+
+  if target.relative_to(page) returns reference and page.follow(reference) returns reached {
+    splitting.joins_back(reference)
+    repairing.needs_no_repair(split(reference))
+    prove reference.trim() == reference
+    if page.address_of(reference.trim()) returns address {
+      splitting.joins_back(address)
+      repairing.needs_no_repair(split(address))
+      prove follow(page.components(), split(address)) == target.components()
+      prove target.written_origin().is_written_in(split(address))
+      prove reached.written_origin() == target.written_origin()
+      prove reached.components() == target.components()
+    }
+  }
 }
 
 // ## Staying inside a base

@@ -1,6 +1,7 @@
 // The part of a link before its path, which nothing changes once it has been parsed.
 import url
-import ../spec/reader { host_of, implied_port, is_undivided, port_of, user_of }
+import ../spec/reader { Components, host_of, implied_port, is_undivided, port_of, user_of }
+import ../spec/tidiness { are_tidy_parts, has_only_url_bytes, is_escaped }
 import ./problem { Problem }
 
 // The user includes any password. The port is none if it's the scheme's default.
@@ -14,6 +15,13 @@ pub type Origin {
   claim is_undivided(@user else "") and not (@user else "").has('@')
   claim is_undivided(@host) and not @host.has('@') and port_of(@host) is none
   claim if @port is some(port) { implied_port(@scheme) != some(Int(port)) }
+  claim has_only_url_bytes(@scheme) and not @scheme.has('%') and is_escaped(@user else "")
+  claim has_only_url_bytes(@host) and not @host.has('%')
+  claim is_lowercase(@scheme) and (implied_port(@scheme) is none or is_lowercase(@host))
+
+spec fn is_lowercase(text: [u8]) -> Bool {
+  every c in text { c is not 'A'..='Z' }
+}
 
 table default_port(scheme: Str) -> u16? {
   "http" or "ws"   => 80
@@ -24,6 +32,7 @@ table default_port(scheme: Str) -> u16? {
 
 pub fn Origin.from_parts(parts: url.Parts) -> Origin fails Problem {
   proved require url.is_split_at_delimiters(parts)
+  proved require parts.raw_scheme is none or parts.raw_host is none or are_tidy_parts(parts)
   claim if succeeds {
     port_of(result.written_authority())
       == if parts.port is some(port) and implied_port(result.scheme) != some(Int(port)) {
@@ -31,6 +40,12 @@ pub fn Origin.from_parts(parts: url.Parts) -> Origin fails Problem {
       } else {
         none
       }
+  }
+
+  claim if succeeds {
+    every origin: Origin {
+      if origin.has_parts(parts) { result == origin }
+    }
   }
 
   scheme = (parts.raw_scheme else fail :missing_host).lower_ascii()
@@ -92,6 +107,7 @@ fn Origin.write_authority(self, edit text: Text) {
 
 // What a reader should find between the `//` and the path.
 pub spec fn Origin.written_authority(self) -> [u8] {
+  claim is_escaped(result)
   claim is_undivided(result) and host_of(result) == @host
   claim user_of(result) == if @user is some(user) { some(user.bytes) } else { none }
   claim port_of(result) == if @port is some(port) { some(signed_decimal(port)) } else { none }
@@ -99,4 +115,15 @@ pub spec fn Origin.written_authority(self) -> [u8] {
   (if @user is some(user) { user.bytes + "@" } else { [] })
     + @host.bytes
     + (if @port is some(port) { ":" + signed_decimal(port) } else { [] })
+}
+
+pub spec fn Origin.is_written_in(self, address: Components) -> Bool {
+  address.scheme == some(@scheme.bytes) and address.authority == some(@written_authority())
+}
+
+pub spec fn Origin.has_parts(self, parts: url.Parts) -> Bool {
+  parts.raw_scheme == @scheme
+    and parts.userinfo == @user
+    and parts.raw_host == @host
+    and parts.port == @port
 }

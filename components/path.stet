@@ -3,12 +3,14 @@ import url
 import ../proofs/completing { folder_of }
 import ../proofs/dots
 import ../proofs/escapes
+import ../proofs/repairing
 import ../proofs/resolving
 import ../proofs/splitting
 import ../spec/finding { is_path_inside }
 import ../spec/reader {
-  climbs, decoded, is_dot_segment, is_undivided, pchar, stays_inside, unreserved, walk,
+  climbs, decoded, is_dot_segment, is_undivided, pchar, segments_reached, stays_inside, unreserved,
 }
+import ../spec/tidiness { is_escaped }
 import ./encoding { kept_in_segment, kept_in_template }
 import ./problem { Problem }
 
@@ -16,7 +18,7 @@ import ./problem { Problem }
 // root is [""].
 pub type LinkPath { pub readonly segments: List<Text> }
   claim @segments.size > 0
-  claim every segment in @segments { is_segment(segment) }
+  claim every segment in @segments { is_segment(segment) and is_escaped(segment) }
 
 pub spec fn is_segment(written: [u8]) -> Bool {
   is_undivided(written) and not is_dot_segment(written)
@@ -38,11 +40,16 @@ pub spec fn without_slash(segments: [[u8]]) -> [[u8]] {
 
 // Reads the path of a parsed URL, which is empty or begins with a slash.
 pub fn LinkPath.parse(written: Str) -> LinkPath {
-  proved require not written.has('?') and not written.has('#')
-  claim if written.starts_with("/") { result.segments == walk(written.bytes[1..].parts('/')) }
-  claim if written == "" { result.segments == [""] }
+  proved require not written.has('?') and is_escaped(written)
+  proved require written == "" or written.starts_with("/")
+  claim result.segments == segments_reached(written)
 
-  proof if written.starts_with("/") { resolving.removing_dots_walks(written) }
+  proof if written.starts_with("/") {
+    resolving.removing_dots_walks(written)
+    repairing.steps_split(written.bytes[1..])
+    repairing.walks_to_escaped_segments(written.bytes[1..].parts('/'))
+  }
+
   resolved = url.remove_dot_segments(written)
   relative = resolved.trim_prefix("/")
   proof dots.removing_dots_adds_nothing(written, '?')
@@ -65,6 +72,7 @@ pub fn LinkPath.add_segment(edit self, plain: Str) fails Problem {
 
   check_segment(plain)
   proof escapes.decodes_back(plain, kept_in_segment)
+  proof repairing.encoding_escapes(plain, kept_in_segment)
   @push(plain.percent_encode(kept_in_segment))
 }
 
@@ -113,10 +121,13 @@ pub fn LinkPath.add_pieces(edit self, pieces: [Piece]) fails Problem {
   var plain = "", written = ""
   for index, piece in pieces {
     invariant plain == plain_of(pieces[..index]) and written == spelling_of(pieces[..index])
+    invariant is_escaped(written)
     invariant is_undivided(written) and written.bytes.percent_decoded(false) == some(plain.bytes)
 
     kept = if piece.is_supplied { kept_in_segment } else { kept_in_template }
     proof escapes.decodes_in_pieces(written, piece.plain.bytes.percent_encoded(kept, false))
+    proof repairing.encoding_escapes(piece.plain, kept)
+    proof repairing.escapes_join(written, piece.plain.bytes.percent_encoded(kept, false))
     plain.add(piece.plain)
     written.add_percent_encoded(piece.plain, kept)
   }
@@ -131,7 +142,7 @@ pub fn LinkPath.add_slash(edit self) { @push("") }
 
 // A slash at the end of the path becomes the one before the new segment.
 fn LinkPath.push(edit self, take segment: Text) {
-  proved require is_segment(segment)
+  proved require is_segment(segment) and is_escaped(segment)
   claim @segments == without_slash(old @segments) + [segment]
 
   last = @segments.size - 1

@@ -1,14 +1,16 @@
 // The query of a link.
+import ../proofs/repairing
 import ../proofs/sifting
 import ../proofs/splitting
 import ../spec/reader { is_for, other_pairs, pairs_for, place_of, without_blanks }
+import ../spec/tidiness { has_only_url_bytes }
 
 // Each pair is percent-encoded, and is `key=value` or a bare `key`. Those of a parsed address keep
 // their spelling, since a signature may cover it. So a `?` with nothing after it is [""].
 pub type Query { pub readonly pairs: List<Text> }
   claim are_pairs(@pairs)
 
-pub spec fn is_pair(written: [u8]) -> Bool { not written.has('&') and not written.has('#') }
+pub spec fn is_pair(written: [u8]) -> Bool { not written.has('&') and has_only_url_bytes(written) }
 
 pub spec fn are_pairs(pairs: [[u8]]) -> Bool {
   every pair in pairs { is_pair(pair) }
@@ -22,17 +24,19 @@ pub spec fn is_in_place(before: [[u8]], after: [[u8]], name: [u8]) -> Bool {
 
 // What a reader should find after the `?`.
 pub spec fn Query.component(self) -> [u8]? {
+  claim has_only_url_bytes(result else []) by { repairing.pairs_join(@pairs, "&") }
   claim not (result else []).has('#') by { splitting.joined_lacks(@pairs, "&", '#') }
 
   if @pairs.size == 0 { none } else { some(@pairs.join("&")) }
 }
 
 pub fn Query.parse(written: Str?) -> Query {
-  proved require not (written else "").has('#')
+  proved require has_only_url_bytes(written else "")
   claim result.component() == if written is some(text) { some(text.bytes) } else { none }
 
   text = written else return Query { pairs: [] }
   proof parts_rejoin(text, text.bytes.parts('&'), "&")
+  proof repairing.pairs_split(text)
   Query { pairs: text.split('&').map(pair => Text(pair)) }
 }
 

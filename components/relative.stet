@@ -1,14 +1,16 @@
 // Finds the shortest way from one path to another on the same host.
+import ../proofs/repairing
 import ../proofs/shortness
 import ../proofs/splitting { is_bare_path }
 import ../proofs/walking
 import ../spec/reader { all_but_last, decoded, is_dot_segment, merge, walk, without_dots }
+import ../spec/tidiness { is_escaped }
 import ./path { LinkPath }
 
 // Returns a path that isn't empty, so that it doesn't inherit the page's query. If the way from the
 // root is no shorter, it's the way from the page's folder, which still works if the site is moved.
 pub fn shortest_path(page: LinkPath, target: LinkPath) -> Text {
-  claim is_bare_path(result)
+  claim is_bare_path(result) and is_escaped(result)
   claim walk(merge("/" + page.segments.join("/"), result)) == target.segments
   claim result.size == shortness.floor_on_same_host(page.segments, target.segments)
 
@@ -19,7 +21,7 @@ pub fn shortest_path(page: LinkPath, target: LinkPath) -> Text {
 }
 
 fn path_from_root(target: LinkPath) -> Text {
-  claim is_bare_path(result) and result.starts_with("/")
+  claim is_bare_path(result) and is_escaped(result) and result.starts_with("/")
   claim walk(result.bytes[1..].parts('/')) == target.segments
   claim result.size == shortness.floor_from_root(target.segments)
 
@@ -32,13 +34,14 @@ fn path_from_root(target: LinkPath) -> Text {
   proof splitting.joins_as_rooted_path(steps)
   proof walking.names_lead_to_themselves(target.segments)
   proof shortness.joined_length(steps)
+  proof repairing.steps_join(steps)
   "/" + steps.join("/")
 }
 
 fn path_from_folder(page: LinkPath, target: LinkPath) -> Text {
   spec folders = all_but_last(page.segments)
 
-  claim is_bare_path(result) and not result.starts_with("/")
+  claim is_bare_path(result) and is_escaped(result) and not result.starts_with("/")
   claim walk(folders + result.bytes.parts('/')) == target.segments
   claim result.size == shortness.floor_from_folder(folders, target.segments)
 
@@ -65,6 +68,7 @@ fn path_from_folder(page: LinkPath, target: LinkPath) -> Text {
   proof splitting.joins_as_relative_path(steps)
   proof shortness.joined_length(steps)
   prove (rest == [""]) == is_folder_itself
+  proof repairing.steps_join(steps)
   steps.join("/")
 }
 

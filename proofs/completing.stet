@@ -2,6 +2,8 @@
 import ../components/path { is_segment }
 import ../components/reference { Part }
 import ../spec/reader { Components, all_but_last, follow, is_undivided, merge, recompose, split }
+import ../spec/tidiness { is_escaped, is_tidy }
+import ./repairing
 import ./splitting { is_as_split, is_unambiguous }
 import ./walking
 
@@ -79,4 +81,26 @@ pub proof fn splits_as_completed(page: Components, segments: [[u8]], reference: 
   splitting.joined_lacks(all_but_last(segments).map(folder => folder + "/"), "", '?')
   splitting.joined_lacks(all_but_last(segments).map(folder => folder + "/"), "", '#')
   if split(reference).scheme is none { splitting.splits_back(whole) }
+}
+
+pub proof fn stays_tidy(page: Components, segments: [[u8]], reference: Components) {
+  require is_tidy(page), is_tidy(reference), every segment in segments { is_escaped(segment) }
+  claim is_tidy(completed(page, segments, reference))
+
+  folders_are_escaped(all_but_last(segments))
+  repairing.escapes_join("/", all_but_last(segments).map(folder => folder + "/").join(""))
+  repairing.escapes_join(folder_of(segments), reference.path)
+}
+
+proof fn folders_are_escaped(folders: [[u8]]) {
+  require every folder in folders { is_escaped(folder) }
+  claim is_escaped(folders.map(folder => folder + "/").join(""))
+
+  if folders.last() is some(last) {
+    before = all_but_last(folders).map(folder => folder + "/").join("")
+    prove folders.map(folder => folder + "/").join("") == before + (last + "/")
+    folders_are_escaped(all_but_last(folders))
+    repairing.escapes_join(last, "/")
+    repairing.escapes_join(before, last + "/")
+  }
 }

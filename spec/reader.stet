@@ -156,6 +156,11 @@ pub spec fn walk(steps: [[u8]]) -> [[u8]] {
   }
 }
 
+// The same for the path of a URL that has a host, where an empty path is the root.
+pub spec fn segments_reached(path: [u8]) -> [[u8]] {
+  if path == "" { [""] } else { walk(path[1..].parts('/')) }
+}
+
 pub spec fn without_dots(steps: [[u8]]) -> [[u8]] {
   last = steps.last() else return []
   before = without_dots(steps[..steps.size - 1])
