@@ -264,9 +264,6 @@ pub proof fn add_keeps_every_pair_in_order(link: Link, name: Str, value: Value, 
   }
 
   prove if link.text() returns _ { before == link.query_pairs() }
-  prove if link.text() returns _ {
-    params_for(name, value, style, before) == params_for(name, value, style, link.query_pairs())
-  }
 
   if link.text() returns _
       and link.add(name, value, style) returns changed
@@ -710,7 +707,6 @@ pub fn slot_values_are_read_back(
   }
 
   prove link.is_inside(base)
-  prove gives_segments(template, values, base.written_segments(), link.written_segments())
   link.match_template(base, template)
 }
 

@@ -1,5 +1,5 @@
 // Reads values back from the percent-encoded pairs of a query.
-import ../proofs/ordering { count_below, number_of }
+import ../proofs/ordering { number_of }
 import ../spec/finding {
   are_texts_of, are_utf8, as_params, has_one_value, index_of, is_item, is_list, is_value_in,
   items_in, rank_of,
@@ -136,7 +136,6 @@ fn indexed_item(pair: Pair, name: Str) -> Item? {
 fn is_index(text: Str) -> Bool {
   claim result == (text == signed_decimal(value_of_digits(text, 10)))
 
-  proof one_decimal(text)
   not text.is_empty()
     and text.bytes.all(c => c.is_digit())
     and (text == "0" or not text.starts_with("0"))

@@ -40,6 +40,7 @@ pub fn slot_values(path: LinkPath, base: LinkPath, template: Template) -> Map<Te
 
   var values = Map<Text, Text>()
   for index, tokens in template.segments {
+    // The values so far give the earlier segments, and any filling that gives the path has them.
     invariant every at in 0..index {
       fills_as(template.segments[at], values, decoded(path.segments[start + at]))
     }
@@ -92,7 +93,6 @@ fn match_segment(tokens: [Token], plain: Str, edit values: Map<Text, Text>) -> B
 
   for at, token in tokens {
     invariant identical(values, old values)
-    invariant every earlier in tokens[..at] { earlier is :piece(_) }
 
     :slot(name) = token else continue
     proof slots.surrounds_its_slot(tokens, at)

@@ -1,6 +1,5 @@
 // Writes a named value as the percent-encoded pairs of a query.
 import ../proofs/escapes
-import ../proofs/repairing
 import ../spec/reader { form_decoded, is_for, key_of, params_of, value_of, without_blanks }
 import ../spec/spelling {
   flat_params, indexed_params, inner_key, is_field_name, is_writable, params_for, text_of,
@@ -166,7 +165,6 @@ fn joined_pairs(key: Str, texts: [Text], separator: u8, written: Str) -> List<Te
 
   encoded = texts.map(text => encode(text))
   proof escapes.decodes_joined(encoded, written, texts, [separator])
-  proof repairing.pairs_join(encoded, written)
   [encoded_pair(key, encoded.join(written))]
 }
 

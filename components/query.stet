@@ -36,7 +36,6 @@ pub fn Query.parse(written: Str?) -> Query {
 
   text = written else return Query { pairs: [] }
   proof parts_rejoin(text, text.bytes.parts('&'), "&")
-  proof repairing.pairs_split(text)
   Query { pairs: text.split('&').map(pair => Text(pair)) }
 }
 

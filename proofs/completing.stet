@@ -1,10 +1,10 @@
 // Lemmas about a reference that's been completed with the earlier parts of its page.
 import ../components/path { is_segment }
 import ../components/reference { Part }
-import ../spec/reader { Components, all_but_last, follow, is_undivided, merge, recompose, split }
+import ../spec/reader { Components, all_but_last, follow, recompose, split }
 import ../spec/tidiness { is_escaped, is_tidy }
 import ./repairing
-import ./splitting { is_as_split, is_unambiguous }
+import ./splitting { is_unambiguous }
 import ./walking
 
 pub spec fn first_part_of(reference: Components) -> Part {
@@ -51,9 +51,6 @@ pub proof fn leads_to_the_same_place(page: Components, segments: [[u8]], referen
   splitting.joins_as_rooted_path(segments)
   walking.names_lead_to_themselves(segments)
   folders_come_first(all_but_last(segments), split(reference).path)
-  prove page.path[1..] == segments.join("/")
-  prove (folder_of(segments) + split(reference).path)[1..]
-    == all_but_last(segments).map(folder => folder + "/").join("") + split(reference).path
 }
 
 proof fn folders_come_first(folders: [[u8]], path: [u8]) {
@@ -65,7 +62,6 @@ proof fn folders_come_first(folders: [[u8]], path: [u8]) {
     prove folders.map(folder => folder + "/").join("")
       == all_but_last(folders).map(folder => folder + "/").join("") + last + "/"
     folders_come_first(all_but_last(folders), last + "/" + path)
-    parts_join(last, '/', path)
   }
 }
 
@@ -88,8 +84,6 @@ pub proof fn stays_tidy(page: Components, segments: [[u8]], reference: Component
   claim is_tidy(completed(page, segments, reference))
 
   folders_are_escaped(all_but_last(segments))
-  repairing.escapes_join("/", all_but_last(segments).map(folder => folder + "/").join(""))
-  repairing.escapes_join(folder_of(segments), reference.path)
 }
 
 proof fn folders_are_escaped(folders: [[u8]]) {
@@ -97,10 +91,7 @@ proof fn folders_are_escaped(folders: [[u8]]) {
   claim is_escaped(folders.map(folder => folder + "/").join(""))
 
   if folders.last() is some(last) {
-    before = all_but_last(folders).map(folder => folder + "/").join("")
-    prove folders.map(folder => folder + "/").join("") == before + (last + "/")
     folders_are_escaped(all_but_last(folders))
     repairing.escapes_join(last, "/")
-    repairing.escapes_join(before, last + "/")
   }
 }

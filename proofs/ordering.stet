@@ -12,21 +12,7 @@ pub proof fn numbers_sort_by_size_and_digits(a: Int, b: Int) {
   decreases a
   claim comes_before(signed_decimal(a), signed_decimal(b)) == (a < b)
 
-  if a >= 10 and b >= 10 {
-    numbers_sort_by_size_and_digits(a / 10, b / 10)
-    distinct_ints_print_differently(a / 10, b / 10)
-    last_bytes_break_ties(signed_decimal(a), signed_decimal(b))
-  }
-}
-
-proof fn last_bytes_break_ties(a: [u8], b: [u8]) {
-  spec last = a.size - 1
-
-  claim if a.size == b.size and a.size > 0 {
-    a.less(b) == (a[..last].less(b[..last]) or (a[..last] == b[..last] and a[last] < b[last]))
-  }
-
-  if a.size > 1 and b.size > 1 { last_bytes_break_ties(a[1..], b[1..]) }
+  if a >= 10 and b >= 10 { numbers_sort_by_size_and_digits(a / 10, b / 10) }
 }
 
 pub spec fn is_ascending(items: [Item]) -> Bool {
@@ -44,23 +30,13 @@ pub proof fn sorts_to_its_rank(sorted: [Item], given: [Item], item: Item) {
   require is_permutation(sorted, given), is_ascending(sorted), given.has(item)
   claim sorted.get(count_below(given, number_of(item))) == some(item)
 
-  prove sorted.has(item)
-
   spec at = sorted.find(item) else 0
-  permutation_filter(sorted, given, other => number_of(other) < number_of(item))
-  prove count_below(given, number_of(item)) == count_below(sorted, number_of(item))
   ascending_rank(sorted, at)
 }
 
 proof fn ascending_rank(sorted: [Item], at: Int) {
   require is_ascending(sorted), 0 <= at < sorted.size
   claim count_below(sorted, number_of(sorted[at])) == at
-
-  prove every i in 0..sorted.size { (number_of(sorted[i]) < number_of(sorted[at])) == (i < at) }
-  prove count_below(sorted[..at], number_of(sorted[at])) == at
-  prove count_below(sorted[at..], number_of(sorted[at])) == 0
-
-  count_join(sorted[..at], sorted[at..], item => number_of(item) < number_of(sorted[at]))
 }
 
 pub proof fn ranks_agree(items: [Item], params: [Param], name: [u8], limit: Int) {

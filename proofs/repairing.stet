@@ -5,7 +5,7 @@ import ../spec/reader {
   Components, cut_scheme, host_of, marked, port_of, recompose, split, user_of, without_dots,
 }
 import ../spec/tidiness { are_tidy_parts, has_only_url_bytes, is_escaped, is_tidy, is_url_byte }
-import ./splitting { is_unambiguous, splits_back }
+import ./splitting { splits_back }
 
 pub proof fn escapes_join(first: [u8], second: [u8]) {
   claim if is_escaped(first) and is_escaped(second) { is_escaped(first + second) }
@@ -14,22 +14,13 @@ pub proof fn escapes_join(first: [u8], second: [u8]) {
 pub proof fn encoding_escapes(plain: [u8], kept: AsciiSet) {
   require not kept.has('%'), every c: u8 { not kept.has(c) or is_url_byte(c) }
   claim is_escaped(plain.percent_encoded(kept, false))
-
-  url.percent_decoded_matches_spec(plain.percent_encoded(kept, false))
 }
 
 pub proof fn steps_join(steps: [[u8]]) {
   require every step in steps { is_escaped(step) }
   claim is_escaped(steps.join("/")) and is_escaped("/" + steps.join("/"))
 
-  if steps.size > 1 {
-    before = steps[..steps.size - 1]
-    steps_join(before)
-    escapes_join(before.join("/"), "/")
-    escapes_join(before.join("/") + "/", steps[steps.size - 1])
-  }
-
-  escapes_join("/", steps.join("/"))
+  if steps.size > 1 { steps_join(steps[..steps.size - 1]) }
 }
 
 pub proof fn steps_split(path: [u8]) {
@@ -38,7 +29,6 @@ pub proof fn steps_split(path: [u8]) {
   claim every step in path.parts('/') { is_escaped(step) }
 
   end = path.find_or_end('/')
-  prove is_escaped(path[..end])
   if end < path.size { steps_split(path[end + 1..]) }
 }
 
@@ -54,11 +44,6 @@ pub proof fn pairs_join(pairs: [[u8]], separator: [u8]) {
   claim has_only_url_bytes(pairs.join(separator))
 
   if pairs.size > 1 { pairs_join(pairs[..pairs.size - 1], separator) }
-}
-
-pub proof fn pairs_split(query: [u8]) {
-  require has_only_url_bytes(query)
-  claim every pair in query.parts('&') { has_only_url_bytes(pair) }
 }
 
 pub proof fn repairs_to_tidy_parts(address: [u8], parts: url.Parts) {
@@ -88,11 +73,7 @@ proof fn repairs_to_tidy(address: [u8]) {
   spec before_query = url.repair_spec(address, false, false).cut('#').0.cut('?').0
   spec rest = cut_scheme(before_query).1
   prove is_escaped(rest)
-  if cut_scheme(before_query).0 is some(scheme) { is_escaped_before(before_query, scheme.size) }
-  if rest.starts_with("//") {
-    is_escaped_before(rest[2..], rest[2..].find_or_end('/'))
-    prove is_escaped(rest[2..][rest[2..].find_or_end('/')..])
-  }
+  if rest.starts_with("//") { is_escaped_before(rest[2..], rest[2..].find_or_end('/')) }
 }
 
 spec fn has_tidy_parts(text: [u8], in_query: Bool, in_fragment: Bool) -> Bool {
@@ -115,25 +96,13 @@ proof fn repairs_each_part(text: [u8], asks: Bool, hash: Bool) {
   repaired = url.repair_spec(text, asks, hash)
   if c == '%' and text.size >= 3 and digit_of(text[1]) < 16 and digit_of(text[2]) < 16 {
     repairs_each_part(text[3..], asks, hash)
-    prove repaired == text[..3] + url.repair_spec(text[3..], asks, hash) by {
-      unfold url.repair_spec(text, asks, hash) 3
-    }
-
     stays_tidy(text[..3], url.repair_spec(text[3..], asks, hash), asks, hash)
   } else if (c == '#' and not hash) or c == '?' {
     repairs_each_part(text[1..], asks or c == '?', hash or c == '#')
-    prove repaired == [c] + url.repair_spec(text[1..], asks or c == '?', hash or c == '#')
-    stays_tidy_after_a_mark(c, repaired[1..], asks, hash)
   } else {
     repairs_each_part(text[1..], asks, hash)
     rest = url.repair_spec(text[1..], asks, hash)
     first = repaired[..repaired.size - rest.size]
-    prove repaired == first + rest
-    prove first == [c]
-      or (first.size == 3
-        and first[0] == '%'
-        and digit_of(first[1]) < 16
-        and digit_of(first[2]) < 16)
     stays_tidy(first, rest, asks, hash)
   }
 }
@@ -144,19 +113,6 @@ proof fn stays_tidy(first: [u8], rest: [u8], asks: Bool, hash: Bool) {
   claim has_tidy_parts(first + rest, asks, hash)
 
   prove (first + rest).cut('#').0 == first + rest.cut('#').0
-  prove (first + rest).cut('#').1 == rest.cut('#').1
-  prove (first + rest.cut('#').0).cut('?').0 == first + rest.cut('#').0.cut('?').0
-
-  escapes_join(first, rest)
-  escapes_join(first, rest.cut('#').0.cut('?').0)
-}
-
-proof fn stays_tidy_after_a_mark(mark: u8, rest: [u8], asks: Bool, hash: Bool) {
-  require mark == '?' or (mark == '#' and not hash)
-  require has_tidy_parts(rest, asks or mark == '?', hash or mark == '#')
-  claim has_tidy_parts([mark] + rest, asks, hash)
-
-  escapes_join([mark], rest)
 }
 
 pub proof fn needs_no_repair(parts: Components) {
@@ -170,10 +126,6 @@ pub proof fn needs_no_repair(parts: Components) {
   spec authority = marked("//", parts.authority, "")
   spec query = marked("?", parts.query, "")
   spec fragment = marked("#", parts.fragment, "")
-  escapes_join(parts.scheme else [], ":")
-  escapes_join("//", parts.authority else [])
-  escapes_join(scheme, authority)
-  escapes_join(scheme + authority, parts.path)
   spec before_query = scheme + authority + parts.path
   prove every asks: Bool { url.repair_spec(fragment, asks, false) == fragment } by {
     is_copied(parts.fragment else [], [], asks, true)
@@ -227,7 +179,6 @@ pub proof fn splits_alike(address: [u8], parts: url.Parts) {
   spec after_host = authority[before_port.size..]
   prove after_host == ""
     or (after_host[0] == ':' and every c in after_host[1..] { digit_of(c) < 10 })
-  prove is_unambiguous(found)
   splits_back(found)
   prove port_of((parts.raw_host else "").bytes) is none
   authority_splits_back(
@@ -273,6 +224,8 @@ pub proof fn finds_its_origin(address: [u8], parts: url.Parts) {
     if origin.is_written_in(split(address)) { origin.has_parts(parts) }
   } by {
     splits_alike(address, parts)
+
+    // The digits that a port is written as are read as that port.
     if origin.port is some(port) { decimal_back(port) }
   }
 }

@@ -48,7 +48,6 @@ proof fn decodes_each_dot(steps: [[u8]]) {
 
   if steps.size > 0 {
     prove rooted(steps) == "/" + steps[0] + rooted(steps[1..])
-    prove steps.size == 1 or rooted(steps[1..]).starts_with("/")
     decodes_one_step(steps[0], rooted(steps[1..]))
     decodes_each_dot(steps[1..])
   }
@@ -79,7 +78,6 @@ proof fn takes_each_step(done: [[u8]], rest: [[u8]]) {
 
   walking.adds_no_slash(done)
   takes_one_step(without_dots(done), rest[0], rooted_with_plain_dots(rest[1..]))
-  prove without_dots(done + [rest[0]]) == after_step(without_dots(done), rest[0])
   if rest.size > 1 {
     prove done + [rest[0]] + rest[1..] == done + rest
     takes_each_step(done + [rest[0]], rest[1..])

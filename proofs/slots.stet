@@ -33,21 +33,13 @@ proof fn surrounds_its_value(tokens: [Token], at: Int, values: Map<Text, Text>) 
   require 0 <= at < tokens.size, tokens[at] is :slot(_)
   require tokens.count(token => token is :slot(_)) <= 1
 
-  spec value = text_for(tokens[at], values)
   spec before = tokens[..at]
   spec after = tokens[at + 1..]
 
   claim is_around(tokens, at, values)
 
-  prove tokens == before + [tokens[at]] + after
-  count_join(before + [tokens[at]], after, token => token is :slot(_))
-  count_join(before, [tokens[at]], token => token is :slot(_))
-  count_range(before, token => token is :slot(_))
-  count_range(after, token => token is :slot(_))
   needs_no_values(before, values)
   needs_no_values(after, values)
-  prove filled_text(tokens, values)
-    == filled_text(before, values) + value + filled_text(after, values)
 }
 
 pub proof fn more_values_change_nothing(
