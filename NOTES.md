@@ -36,6 +36,8 @@
   `/a/`. For the same reason, the root of another host is `//host/` and not `//host`.
 - The shortest link may be `/path`, `//host/path` or empty. So a site that's built with these links
   can't be moved to another folder without being built again.
+- Which link is shortest is judged by RFC 3986 alone, so `relative_to` doesn't count on the repairs
+  that `follow` makes, such as encoding a space.
 - If a link from the page's folder is as short as one from the root, it's the one that's chosen.
 - A base's trailing slash makes no difference to what's appended. A template's leading slash
   doesn't go back to the root.

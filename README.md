@@ -150,12 +150,13 @@ refused.
 
 These hold for every link and every text, as a reader that follows RFC 3986 finds them in the
 output. proved.stet has the claims, spec/reader.stet has the reader, and spec/spelling.stet has the
-table above.
+table above. spec/finding.stet and spec/filling.stet have the rules for reading and matching.
 
 **Bases**
 - No link names its scheme's default port. A base that's accepted still leads to the port that its
-  address did, and keeps its scheme, user, host, query and fragment. The scheme and a web host are
-  put in lowercase, and characters such as a space or a brace are encoded.
+  address did, and keeps its scheme, user, host, path, query and fragment. The scheme and a web host
+  are put in lowercase, dot segments are resolved, and characters such as a space or a brace are
+  encoded.
 - Two links are equal exactly if their texts are.
 
 **Paths**
@@ -194,6 +195,24 @@ table above.
 - A relative link resolves from its page to exactly the target's text, and no shorter reference
   leads to the same components.
 
+**Following**
+- `follow` gives what `Link.parse` does for an absolute address that resolves to the same URL as the
+  trimmed reference.
+- If `follow` accepts a relative link on the page that it was made for, the result equals the
+  target. That it always accepts one is only tested.
+- `is_inside` is true exactly as "Following links" says. `follow_inside` checks that on every call,
+  so it never returns a link outside the base, and it refuses no other link that `follow` gives.
+
+**Reading and matching**
+- Each read returns just what the link's text has, decoded as "Reading" says. It's refused exactly
+  if that isn't UTF-8, or for a name, if the name is empty, its pairs don't fit the read, or an
+  index is repeated.
+- `match_template` gives values exactly if the link is inside the base and some filling gives its
+  path. They're that filling's, one for each open slot. It refuses exactly the templates that have
+  two open slots in one segment.
+- A text or a list of texts that's `set` is read back, in every style, and so is a fragment. So are
+  appended segments, if the base's own are UTF-8, and the values of a template that can be matched.
+
 No index in the package is ever out of range.
 
 ## Where the proofs stop
@@ -205,14 +224,17 @@ No index in the package is ever out of range.
 
 ## What's only tested
 
-- Which addresses and patterns are accepted, and that a base keeps its path.
+- Which addresses, references and patterns are accepted, so also that `///` is refused.
+- That a server that decodes a path, splits it at backslashes and drops what follows a semicolon
+  stays under the base's path for a link that's inside.
+- That a record's fields, and texts that were given to `add`, are read back.
 - Which characters a query or a fragment leaves unencoded, apart from those that would change what
   it decodes to, and that changing a query leaves no stray `?` or `&`.
 - Turning floats, arrays and Maps into values. Optionals and lists are proved only for `Text?` and
   `List<Value>`, though other kinds of them run the same code.
 - Which of two equally short relative links is chosen.
 - That `segments` doesn't compile with one text in place of a list.
-- Which `Problem` a refusal gives, and that its message repeats no address or value.
+- Which `Problem` a refusal gives, and that its message repeats no address, reference or value.
 - That the proofs' reader agrees with the standard library's `url.resolve`.
 
 ## Large inputs
@@ -220,5 +242,7 @@ No index in the package is ever out of range.
 - `set` reads the whole query, and so does `add` of an indexed list, so 10,000 such calls take about
   a second. For more values than that, use a plain `add` or one list. `add` also searches the query
   once for each empty list or record that it's given, even as a field, at about the same cost.
+- Following, reading and matching each take under a second for a million segments, pairs or slots.
+  Each read of a name searches the whole query, so use `read_pairs` for thousands of names.
 - Writing a value takes memory by the square of its depth, about 200 MB at 10,000 levels, and it
   recurses. Limit the depth of a value that's made from outside data.
