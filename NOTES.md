@@ -1,10 +1,10 @@
 # Notes
 
 ## Open questions
-- Should matching a template refuse a slot's value that isn't UTF-8, as a read does? Today it's no
-  match, since no text that fills the slot could give that path.
-- Should the base's trailing slash count when the template is empty? Today it does, since appending
-  that template changes nothing. So with the base `/v2/` it matches `/v2/`, and not `/v2`.
+- Should sorting ever reorder the pairs of one key? It was asked to compare "the key first", but
+  going on to the value would break rule 4 and give two different lists one cache key. So today it
+  compares only keys, and `t=b&t=a` and `t=a&t=b` stay different. So do `t=a&%74=a` and `%74=a&t=a`,
+  which count as two spellings of one list.
 
 ## Rules that must always hold
 1. A segment that I supply stays one segment. It never climbs the path or changes the host.
@@ -23,6 +23,10 @@
 13. Following a relative link from the page that it was made for gives a link equal to its target.
 14. The segments, slot values, texts, lists of texts and fragment that I put in are what I read
     back.
+15. Two links that ask for the same thing, and differ only in the order of their pairs, are equal
+    once they're sorted. The order of one key's pairs is part of what a link asks for, by rule 4.
+16. Sorting loses no pair, adds none and respells none, and leaves the rest of the link alone.
+17. Sorting a sorted link changes nothing.
 
 ## Other rules
 - A base needs a scheme and a host. `file:` is refused, since browsers resolve links there by other
@@ -74,5 +78,7 @@
 - A list's item needs a value, so a bare `t[]` is refused as a bare `t[0]` is. In the comma, space
   and pipe styles, `t=` is one empty text.
 - One name twice in a segment, as in `{a}-{a}`, counts as two open slots.
+- A slot's value that isn't UTF-8 is no match, and not a refusal.
+- An empty template matches only the base's own path, with its trailing slash if it has one.
 - A `Problem` repeats no address, reference or value. It does name a slot or a key that the caller
   gave, and that includes a Map's, but never a key that it found in a link.
