@@ -159,6 +159,11 @@ pub fn Link.without(take self, name: Str) -> Link {
 
 pub fn Link.without_query(take self) -> Link { Link { ..self, query: Query.parse(none) } }
 
+// Sorts the query's pairs by their decoded keys, byte by byte, as for a cache key. Each pair keeps
+// its spelling, and a repeated key's pairs keep their order. Blanks, as in `a&&b`, are dropped, and
+// so is the `?` if no pair is left.
+pub fn Link.sort_query(take self) -> Link { Link { ..self, query: @query.sorted() } }
+
 // Sets the part after the #. An empty one leaves a bare #.
 pub fn Link.fragment(take self, value: any Shown) -> Link {
   plain = "{value}"

@@ -89,13 +89,25 @@ fn without_name(pairs: [Text], name: Str) -> List<Text> {
   kept
 }
 
-// Whether the pair's key is the name or a part of it, such as `name[0]`. The key is compared as a
-// server would read it, since a parsed address may spell it another way.
+// Drops the blanks, and sorts the pairs by key. Values aren't compared and the sort is stable,
+// since the order of a repeated key's pairs is the order of its list.
+pub fn Query.sorted(self) -> Query {
+  var pairs = @pairs.filter(pair => not pair.is_empty())
+  pairs.sort_by(pair => decoded_key(pair))
+  Query { pairs }
+}
+
+// Whether the pair's key is the name or a part of it, such as `name[0]`.
 pub fn belongs_to(pair: Str, name: Str) -> Bool {
   claim result == is_for(pair, name)
 
-  key = pair.cut('=').0.percent_decode_lenient(plus_is_space: true)
+  key = decoded_key(pair)
   key.starts_with(name) and key.get(name.size) is none | some('[')
+}
+
+// Keys are compared as a server would read them, since a parsed address may spell one another way.
+fn decoded_key(pair: Str) -> List<u8> {
+  pair.cut('=').0.percent_decode_lenient(plus_is_space: true)
 }
 
 // Returns the query with its `?`, or nothing if there's no query.
