@@ -15,6 +15,7 @@ import ./proofs/nesting
 import ./proofs/repairing
 import ./proofs/shortness
 import ./proofs/slots
+import ./proofs/sorting
 import ./proofs/splitting
 import ./spec/filling {
   fills_as, is_filled_with, gives_segments, has_slot, is_ambiguous, is_part_of,
@@ -22,6 +23,7 @@ import ./spec/filling {
 import ./spec/finding {
   are_texts_of, are_utf8, as_params, has_one_value, is_list, is_value_in, items_in, lies_inside,
 }
+import ./spec/order { are_in_key_order, ask_the_same }
 import ./spec/reader {
   Components, climbs, decoded, host_of, follow, has_pair_for, implied_port, is_dot_segment, marked,
   other_pairs, pairs_for, pairs_in, params_of, params_under, port_of, port_reached, resolve,
@@ -459,6 +461,54 @@ pub proof fn a_field_is_found_by_its_name(
     } by {
       nesting.only_absent_has_no_pair(key, field.value, style, earlier)
     }
+  }
+}
+
+// ## Sorting
+
+pub proof fn sorting_only_reorders_pairs(link: Link) {
+  spec after = link.sort_query().text()
+
+  claim differs_only_in_query(link.text(), after)
+  claim is_permutation(pairs_in(after), pairs_in(link.text()))
+}
+
+pub proof fn a_sorted_query_is_in_order_and_has_no_blank(link: Link) {
+  spec after = link.sort_query().text()
+
+  claim are_in_key_order(pairs_in(after))
+  claim if split(after).query is some(query) { not query.parts('&').has("") }
+}
+
+pub proof fn sorting_keeps_a_repeated_keys_order(link: Link) {
+  claim ask_the_same(pairs_in(link.sort_query().text()), pairs_in(link.text()))
+}
+
+// This also rules out the harm: links whose values or lists differ never share a cache key.
+pub proof fn links_sort_alike_just_if_they_ask_the_same(a: Link, b: Link) {
+  claim (a.sort_query() == b.sort_query())
+    == (differs_only_in_query(a.text(), b.text())
+      and ask_the_same(pairs_in(a.text()), pairs_in(b.text())))
+
+  if a.text() returns text_a
+      and b.text() returns text_b
+      and a.sort_query() returns sorted_a
+      and b.sort_query() returns sorted_b {
+    prove pairs_in(text_a) == a.query_pairs() and pairs_in(text_b) == b.query_pairs()
+    sorting.sorts_alike(
+      pairs_in(text_a),
+      pairs_in(text_b),
+      sorted_a.query_pairs(),
+      sorted_b.query_pairs(),
+    )
+  }
+}
+
+pub proof fn sorting_again_changes_nothing(link: Link) {
+  claim link.sort_query().sort_query() == link.sort_query()
+
+  if link.sort_query() returns once and once.sort_query() returns twice {
+    sorting.has_one_sorted_order(once.query_pairs(), twice.query_pairs())
   }
 }
 

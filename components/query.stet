@@ -1,8 +1,10 @@
 // The query of a link.
 import ../proofs/repairing
 import ../proofs/sifting
+import ../proofs/sorting
 import ../proofs/splitting
-import ../spec/reader { is_for, other_pairs, pairs_for, place_of, without_blanks }
+import ../spec/order { are_in_key_order, ask_the_same }
+import ../spec/reader { is_for, key_of, other_pairs, pairs_for, place_of, without_blanks }
 import ../spec/tidiness { has_only_url_bytes }
 
 // Each pair is percent-encoded, and is `key=value` or a bare `key`. Those of a parsed address keep
@@ -92,8 +94,15 @@ fn without_name(pairs: [Text], name: Str) -> List<Text> {
 // Drops the blanks, and sorts the pairs by key. Values aren't compared and the sort is stable,
 // since the order of a repeated key's pairs is the order of its list.
 pub fn Query.sorted(self) -> Query {
+  claim is_permutation(result.pairs, without_blanks(@pairs))
+  claim are_in_key_order(result.pairs) and without_blanks(result.pairs) == result.pairs
+  claim ask_the_same(result.pairs, without_blanks(@pairs))
+
   var pairs = @pairs.filter(pair => not pair.is_empty())
+  spec given = pairs
+  prove given == without_blanks(@pairs)
   pairs.sort_by(pair => decoded_key(pair))
+  proof sorting.a_stable_sort_asks_the_same(pairs, given)
   Query { pairs }
 }
 
@@ -107,6 +116,8 @@ pub fn belongs_to(pair: Str, name: Str) -> Bool {
 
 // Keys are compared as a server would read them, since a parsed address may spell one another way.
 fn decoded_key(pair: Str) -> List<u8> {
+  claim result == key_of(pair)
+
   pair.cut('=').0.percent_decode_lenient(plus_is_space: true)
 }
 
