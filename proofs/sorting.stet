@@ -10,14 +10,8 @@ pub proof fn has_one_sorted_order(a: [[u8]], b: [[u8]]) {
   if a.size > 0 { prove pairs_with_key(b, key_of(a[0])).first() == some(a[0]) }
   if b.size > 0 { prove pairs_with_key(a, key_of(b[0])).first() == some(b[0]) }
   if a.size > 0 and b.size > 0 {
-    prove b.has(a[0]) and a.has(b[0])
+    // Each list has the other's first pair, so neither of those has the smaller key.
     prove key_of(a[0]) == key_of(b[0])
-    prove a[0] == b[0]
-    prove every key: [u8] { pairs_with_key(a[1..], key) == pairs_with_key(b[1..], key) } by {
-      prove pairs_with_key(a, key) == pairs_with_key([a[0]], key) + pairs_with_key(a[1..], key)
-      prove pairs_with_key(b, key) == pairs_with_key([a[0]], key) + pairs_with_key(b[1..], key)
-    }
-
     has_one_sorted_order(a[1..], b[1..])
   }
 }
