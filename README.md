@@ -71,6 +71,35 @@ A link is *inside* a base if all of these hold. Queries and fragments don't coun
   makes no difference.
 - No later segment, once decoded, has `..` as a whole part, as `..%2Fadmin` and `..;` do.
 
+## Making a cache key
+
+`sort_query` returns the link with its query sorted, so it no longer matters in which order the keys
+were put in. tests/caching.tests runs this code.
+
+```stet
+// A fragment is never sent to the server, so it's no part of the key.
+fn cache_key(link: Link) -> Text { link.without_fragment().sort_query().text() }
+
+test "a page has one cache key, however its link was made" {
+  asked = Link.parse("https://api.example.com/issues").set("state", "open").set("page", 2)
+  next = asked.follow("?page=2&state=open#top")
+  expect cache_key(asked) == "https://api.example.com/issues?page=2&state=open"
+  expect cache_key(next) == cache_key(asked)
+}
+```
+
+- Keys are decoded once, with `+` as a space, and compared byte by byte. So `B` is before `a`, `a`
+  before `a-b`, and `a10` before `a2`. An item or a field goes by its full key, such as `page[size]`.
+- **Two spellings of a pair still give two cache keys,** as `q=a+b` and `q=a%20b` do, since each
+  pair keeps its spelling.
+- A repeated key's pairs keep their order, since they're a list. So `sort=name&sort=age` and
+  `sort=age&sort=name` give two cache keys too.
+- Blanks, as in `a&&b`, are dropped. If no pair is left, so is the `?`.
+- What's set or added afterward goes where it would on any link, so sort last.
+
+Don't sort for a server that gives a meaning to the order of different keys, as one does if it
+groups `u[][id]=1&u[][name]=a&u[][id]=2` into records.
+
 ## Calls
 
 Each call returns a new value, so a base or a template can be used again. A call that's refused
@@ -85,6 +114,7 @@ fails with a `Problem`, which prints as a sentence.
 | `trailing_slash()` | Ends the path with a slash. |
 | `set(name, value, style)` | Replaces a name's query values, in the place of the first. |
 | `add(name, value, style)` | Adds values at the end of the query, and keeps the name's others. |
+| `sort_query()` | Sorts the query's pairs by their decoded keys, and drops its blanks. It's never refused, even if a key or a value isn't UTF-8. |
 | `fragment(value)` | Sets the part after `#`. |
 | `without(name)`, `without_query()`, `without_fragment()` | Removes that part. |
 | `text()` | Returns the absolute URL. |
@@ -150,7 +180,8 @@ refused.
 
 These hold for every link and every text, as a reader that follows RFC 3986 finds them in the
 output. proved.stet has the claims, spec/reader.stet has the reader, and spec/spelling.stet has the
-table above. spec/finding.stet and spec/filling.stet have the rules for reading and matching.
+table above. spec/finding.stet and spec/filling.stet have the rules for reading and matching, and
+spec/order.stet has those for sorting.
 
 **Bases**
 - No link names its scheme's default port. A base that's accepted still leads to the port that its
@@ -191,6 +222,14 @@ table above. spec/finding.stet and spec/filling.stet have the rules for reading 
 - A fragment decodes to its value. `without_query` and `without_fragment` remove their part. A call
   that changes the query or the fragment leaves every other part alone.
 
+**Sorting**
+- `sort_query` puts the pairs in the order of their decoded keys, keeps a repeated key's in their
+  order, and leaves no blank or bare `?`. It loses no pair, adds none and respells none, and leaves
+  the rest of the link alone.
+- Two links are equal once they're sorted exactly if they differ only in their queries, and each key
+  has the same pairs in both, in the same order and spelling.
+- Sorting a sorted link changes nothing.
+
 **Relative links**
 - A relative link resolves from its page to exactly the target's text, and no shorter reference
   leads to the same components.
@@ -229,7 +268,7 @@ No index in the package is ever out of range.
   stays under the base's path for a link that's inside.
 - That a record's fields, and texts that were given to `add`, are read back.
 - Which characters a query or a fragment leaves unencoded, apart from those that would change what
-  it decodes to, and that changing a query leaves no stray `?` or `&`.
+  it decodes to, and that `set`, `add` and `without` leave no stray `?` or `&`.
 - Turning floats, arrays and Maps into values. Optionals and lists are proved only for `Text?` and
   `List<Value>`, though other kinds of them run the same code.
 - Which of two equally short relative links is chosen.
@@ -242,7 +281,7 @@ No index in the package is ever out of range.
 - `set` reads the whole query, and so does `add` of an indexed list, so 10,000 such calls take about
   a second. For more values than that, use a plain `add` or one list. `add` also searches the query
   once for each empty list or record that it's given, even as a field, at about the same cost.
-- Following, reading and matching each take under a second for a million segments, pairs or slots.
-  Each read of a name searches the whole query, so use `read_pairs` for thousands of names.
+- Following, sorting, reading and matching each take under a second for a million segments, pairs or
+  slots. Each read of a name searches the whole query, so use `read_pairs` for thousands of names.
 - Writing a value takes memory by the square of its depth, about 200 MB at 10,000 levels, and it
   recurses. Limit the depth of a value that's made from outside data.
