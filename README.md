@@ -180,8 +180,8 @@ refused.
 
 These hold for every link and every text, as a reader that follows RFC 3986 finds them in the
 output. proved.stet has the claims, spec/reader.stet has the reader, and spec/spelling.stet has the
-table above. spec/finding.stet and spec/filling.stet have the rules for reading and matching, and
-spec/order.stet has those for sorting.
+table of query values. spec/finding.stet and spec/filling.stet have the rules for reading and
+matching, and spec/order.stet has those for sorting.
 
 **Bases**
 - No link names its scheme's default port. A base that's accepted still leads to the port that its
@@ -198,8 +198,9 @@ spec/order.stet has those for sorting.
   an open slot's.
 - `append` adds one segment for each of the template's, which decodes to its text and values in
   order. A value is encoded as `segment` does it, and the template's own `!$&'()*+,;=:@` are kept.
-- All three calls refuse exactly the segments that are empty, are `.`, or have `..` as a whole part
-  between slashes, backslashes or semicolons. `append` also refuses an open slot.
+- `segment`, `segments` and `append` refuse exactly the segments that are empty, are `.`, or have
+  `..` as a whole part between slashes, backslashes or semicolons. `append` also refuses an open
+  slot.
 - These calls and `trailing_slash` leave the scheme, host, port, earlier segments, query and
   fragment as they were. No link's path has a `.` or `..` segment, even an encoded one.
 
@@ -207,17 +208,19 @@ spec/order.stet has those for sorting.
 - `add` keeps the query's pairs in order, and puts the new ones after them. `set` and `without`
   keep other names' pairs, byte for byte and in order, and leave none of the name's old ones. `set`
   puts the new ones where the name's first was.
-- The new pairs decode to exactly what the table says, in every style and at any depth, less the
-  empty values that `add` leaves out. So a list's items read back in order, an indexed item is found
-  at its index, and a field by its name.
-- An item that `add` writes with `:indexed` shares its index with nothing else in the query.
+- The new pairs decode to exactly what "Query values" says, in every style and at any depth. So a
+  server finds a list's items in order, an indexed item at its index, and a field by its name.
+- An indexed item mustn't take an index that's in use. That's proved for the indexes that the query
+  already had, and for those of other items. It isn't for a field that's named like an index, such
+  as a Map's key 0, which can share one if it's in the same value (a bug, in REVIEWS.md). A field or
+  a name such as `t[0]` that's added later can too.
 - Adding an empty list or record to a name that's in the query leaves the link as it was.
 - An absent value writes nothing, and that includes one that holds only absent values: `add` leaves
   the link as it was, and `set` does what `without` does. Any other value, even an empty one, leaves
   the query with a pair under its key. An item or a field is written by the same rule.
 - A value is refused only if its name is empty, a field's name is empty or has a bracket, an item
-  has its list's separator, a list needs `:indexed`, or an item's index is in use, at any depth.
-  Those are always refused.
+  has its list's separator, a list needs `:indexed`, or an item's index is taken by an earlier pair
+  or another item. Those are always refused, at any depth.
 - A text becomes itself, a Bool `true` or `false`, and an integer its digits.
 - A fragment decodes to its value. `without_query` and `without_fragment` remove their part. A call
   that changes the query or the fragment leaves every other part alone.
@@ -231,12 +234,13 @@ spec/order.stet has those for sorting.
 - Sorting a sorted link changes nothing.
 
 **Relative links**
-- A relative link resolves from its page to exactly the target's text, and no shorter reference
-  leads to the same components.
+- A relative link resolves from its page to exactly the target's text.
+- No shorter reference leads to the target as it's spelled. One that needs a repair doesn't count,
+  such as `//host` for `//host/`.
 
 **Following**
-- `follow` gives what `Link.parse` does for an absolute address that resolves to the same URL as the
-  trimmed reference.
+- `follow` trims a reference and leads where RFC 3986 says. It repairs or refuses that address just
+  as `Link.parse` does.
 - If `follow` accepts a relative link on the page that it was made for, the result equals the
   target. That it always accepts one is only tested.
 - `is_inside` is true exactly as "Following links" says. `follow_inside` checks that on every call,
@@ -246,19 +250,24 @@ spec/order.stet has those for sorting.
 - Each read returns just what the link's text has, decoded as "Reading" says. It's refused exactly
   if that isn't UTF-8, or for a name, if the name is empty, its pairs don't fit the read, or an
   index is repeated.
-- `match_template` gives values exactly if the link is inside the base and some filling gives its
-  path. They're that filling's, one for each open slot. It refuses exactly the templates that have
-  two open slots in one segment.
+- A link matches a template exactly if it's inside the base, and the open slots can be filled to
+  give its path. `match_template` then returns those slots' values. Segments are compared after
+  decoding, so `7%3Adelete` matches `{id}:delete`. It refuses exactly the templates that have two
+  open slots in one segment.
 - A text or a list of texts that's `set` is read back, in every style, and so is a fragment. So are
   appended segments, if the base's own are UTF-8, and the values of a template that can be matched.
 
-No index in the package is ever out of range.
+No call panics by reading past the end of a text or a list.
 
 ## Where the proofs stop
 
 - They start from the text that a segment, a slot's value or a fragment prints as, and from the
-  `Value` that a type of your own gives.
-- They rely on the standard library's claims about splitting an address and about percent-encoding.
+  `Value` that a type of your own gives. What `read_value` returns prints as `text("7")` or
+  `absent`, so take its text out before you put it in a path.
+- They don't cover a proxy that decodes a path and then parses it again as a URL. There, even a link
+  that's inside a base can climb out, as `/v2/.%09./admin` can.
+- They rely on the standard library's claims about splitting an address, percent-encoding and
+  sorting.
 - They're about calls that return, and not about time or memory.
 
 ## What's only tested
@@ -266,9 +275,11 @@ No index in the package is ever out of range.
 - Which addresses, references and patterns are accepted, so also that `///` is refused.
 - That a server that decodes a path, splits it at backslashes and drops what follows a semicolon
   stays under the base's path for a link that's inside.
-- That a record's fields, and texts that were given to `add`, are read back.
+- That this package's own reads return a record's fields, and texts that were given to `add`.
 - Which characters a query or a fragment leaves unencoded, apart from those that would change what
-  it decodes to, and that `set`, `add` and `without` leave no stray `?` or `&`.
+  it decodes to.
+- That `set`, `add` and `without` leave no stray `?` or `&`. Removing a name does leave one if the
+  query had a blank, as `?a=1&` has (a bug, in REVIEWS.md).
 - Turning floats, arrays and Maps into values. Optionals and lists are proved only for `Text?` and
   `List<Value>`, though other kinds of them run the same code.
 - Which of two equally short relative links is chosen.
