@@ -60,3 +60,48 @@ Two small bugs. Brackets in a query are shown decoded, and `h` is the link `http
 
 The gaps that are already settled behave as described: `add` can write `t=a&t=b,c`, and a value
 that's 20,000 levels deep takes about 770 MB.
+
+## 2027-01-07, at c1f1f50
+
+No new bug. The two above are still there, and I didn't go over the questions above again.
+
+### What I tried
+The last review checked calls against a model, so I looked at the package in use.
+- Adding it to a new program, `stet release`, the tests as JavaScript and as Wasm, and README.md's
+  examples of building and following. Links went into Stet's `Html`, and file names to a web server.
+- 80,000 relative links, followed by the package, Go, Python, Java and libcurl. The package always
+  reached the target. Item 4 has where the others didn't.
+- 180,000 calls in chains of 30, with names such as `t[0]` and `t[`, and records that have a field
+  twice. After each, the link agreed with a model, and parsed, read and followed back to itself.
+- As arguments: paths, file names, links, decimals, moments, optionals, bytes, and Maps whose keys
+  are cases or tuples. By hand: about 100 odd addresses, references and templates.
+- Lopsided input, such as one huge key or index among 80,000 pairs, and references of 800 KB that
+  are all dots, `%`, `#` or colons. Each call took under a second.
+
+### For the owner to decide
+1. **Should README.md warn that `//host/path` can't go in Stet's `Html`?** The demo's link to its
+   logo is `//cdn.example.com/logo.svg`. In `"<a href='{logo.relative_to(page)}'>"`, or in an
+   image's `src`, that becomes `about:invalid`, with no failure or warning. So a site generator that
+   calls `relative_to` for every link breaks each one to another host under the page's scheme. The
+   whole URL works there. The form was settled, and it's right by RFC 3986, so I didn't count it.
+2. **Should the paging example stop at an empty `next`?** Some APIs end with `"next": ""`. An empty
+   reference leads to the same page, so `all_issues` fetches its last page forever, and adds its
+   items each time. I stopped it after 1,000 requests. README.md does say to limit the pages if the
+   server might never stop, but this server has stopped.
+3. **Should a logged link hide its secrets?** `Log.line("at {link}")` wrote
+   `at "https://ann:pw@h/?token=S"`. A `Problem` repeats no address for that reason, and Stet's own
+   `Url` is logged without its path and query.
+4. **Should README.md say that not every client follows RFC 3986?** From `https://h/index.html`,
+   Java 17's `URI.resolve` takes `?a=1` to `https://h/?a=1`, and libcurl 7.88 takes `#t` to
+   `https://h/#t`. Both take the empty link to the folder. Go and Python keep the page's fragment
+   for the empty link, and all four lose an empty segment in `.//` or `..//`. The whole URL is the
+   safer thing to give to a program.
+5. **Should a file name that isn't UTF-8 be refused as a segment?** From `io.list_names`, the
+   Latin-1 name `café.html` becomes `caf%F4%8F%BB%A9.html`, and not `caf%E9.html`. That's Stet's
+   stand-in for the byte, so the link names no file, and nothing says so.
+6. **Should `;x` and `.;x` be listed beside `/` and `./`?** They're accepted as segments. The server
+   for which `..;` is refused, which decodes and then drops what follows a semicolon, would take
+   `users/%3Bx` for `users/` itself.
+7. **Should "Large inputs" mention a `catch`?** It suggests a plain `add` for many values, and a
+   million take 0.2 s. But `link = link.add("id", i) catch _ { continue }` copies the link each
+   time, so 40,000 took 12 s. The compiler does warn of the copy.
