@@ -37,6 +37,20 @@ test "the client gathers every page" {
   expect all_issues(api(), link => serve(link, none)) == ["a", "b", "c"]
 }
 
+test "an empty next link ends the paging, though following it gives the same page" {
+  var requests = 0
+  issues = all_issues(api(), link => {
+    requests += 1
+    expect requests <= 2
+    serve(link, "")
+  })
+
+  expect issues == ["a", "b", "c"] and requests == 2
+
+  last = Link.parse("https://h/v2/issues?page=2")
+  expect last.follow("") == last
+}
+
 test "the client sends no request outside the API" {
   expect all_issues(api(), link => serve(link, "//evil.example/v2/issues")) fails :outside_base
 }
