@@ -1,5 +1,5 @@
 // Pages through an API, as README.md shows it.
-import linkparts { Link, Template }
+import linkparts { Link, Template, Value }
 
 data Page { items: List<Text>, next: Text? }
 
@@ -49,6 +49,31 @@ test "an empty next link ends the paging, though following it gives the same pag
 
   last = Link.parse("https://h/v2/issues?page=2")
   expect last.follow("") == last
+}
+
+test "the client asks for each page once, however the last says that there's no next" (
+  earlier: List<List<Text>>,
+  last: List<Text>,
+) {
+  // A reference is trimmed, so one that's all whitespace is empty too.
+  ending: Text? = each(none, some(""), some(" \r\n"))
+  var served = 0
+  issues = all_issues(api(), link => {
+    expect served <= earlier.size
+    expect link.read_value("page") == if served == 0 { Value.absent } else { :text("{served}") }
+
+    page = if earlier.get(served) is some(items) {
+      Page { items, next: "?page={served + 1}" }
+    } else {
+      Page { items: last, next: ending }
+    }
+
+    served += 1
+    page
+  })
+
+  expect served == earlier.size + 1
+  expect issues == earlier.flat_map(items => items) + last
 }
 
 test "the client sends no request outside the API" {
