@@ -38,7 +38,8 @@ first two, and take the last two for the folder itself.
 ## Following links
 
 A client that pages through an API follows each next link inside the API's base, so its token goes
-nowhere else. tests/paging.tests runs this code. If the server might never stop, limit the pages too.
+nowhere else. It stops at a next link that's absent or empty. tests/paging.tests runs this code. If
+the server might never stop, limit the pages too.
 
 ```stet
 data Page { items: List<Text>, next: Text? }
@@ -50,6 +51,7 @@ fn all_issues(api: Link, get: fn(Link) -> Page) -> List<Text> {
     page = get(link)
     issues.extend(page.items)
     next = page.next else return issues  // Such as ?page=3.
+    if next.trim().is_empty() { return issues }  // That would lead to this page again.
     link = link.follow_inside(next, api)
   }
 }

@@ -9,7 +9,8 @@ fn all_issues(api: Link, get: fn(Link) -> Page) -> List<Text> {
   loop {
     page = get(link)
     issues.extend(page.items)
-    next = page.next else return issues  // Such as ?page=3.
+    next = page.next else return issues          // Such as ?page=3.
+    if next.trim().is_empty() { return issues }  // That would lead to this page again.
     link = link.follow_inside(next, api)
   }
 }
