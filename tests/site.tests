@@ -29,3 +29,40 @@ test "a page's links to its own site are short, and those to another are whole" 
 
   expect logo.relative_to(page) == "//cdn.example.com/logo.svg"
 }
+
+table Site | address: Str {
+  home     | "https://h"
+  other    | "https://cdn"
+  port     | "https://h:8443"
+  numeric  | "https://[::1]"
+  plain    | "http://h"
+}
+
+// Each could make a reference look like a host or a scheme, or end its attribute.
+table Step | spelling: Str {
+  name     | "/a"
+  empty    | "/"
+  colon    | "/a:b"
+  quote    | "/'"
+}
+
+data Place { site: Site, steps: List<Step>, query: Text?, anchor: Text? }
+
+fn link_to(place: Place) -> Link {
+  path = place.steps.map(step => step.spelling).join("")
+  link = Link.parse(place.site.address + path).set("a", place.query).add("b", place.query)
+  if place.anchor is some(anchor) { link.fragment(anchor) } else { link }
+}
+
+// The value of the first attribute with this name, as a browser reads it.
+fn attribute(html: Html, name: Str) -> Text {
+  rest = html.text().cut_text(" {name}='").1 else panic("there's no such attribute")
+  rest.cut('\'').0.replace("&#39;", "'").replace("&amp;", "&")
+}
+
+test "each link and image in the markup leads to its target" (from: Place, to: Place) {
+  (page, target) = (link_to(from), link_to(to))
+  written = attribute(header(page, target, [("Title", target)]), each("src", "href"))
+  expect written == if from.site == to.site { target.relative_to(page) } else { target.text() }
+  expect page.follow(written) == target
+}
