@@ -35,6 +35,31 @@ The package doesn't guard against a proxy that decodes a path and then parses it
 segments `..?x`, `..#x`, `/` and `./` are accepted and encoded, and such a proxy would climb on the
 first two, and take the last two for the folder itself.
 
+## Putting links in a page
+
+**Stet's `Html` turns an address that begins with `//` into `about:invalid`, with no warning.** The
+shortest link to another host or port is one, such as `//cdn.example.com/logo.svg`. So a site
+generator writes the whole URL there, and the shortest link elsewhere. tests/site.tests runs this
+code.
+
+```stet
+import markup
+
+fn href(target: Link, page: Link) -> Text {
+  shortest = target.relative_to(page)
+  if shortest.starts_with("//") { target.text() } else { shortest }
+}
+
+fn header(page: Link, logo: Link, menu: [(Text, Link)]) -> Html {
+  var items = List<Html>()
+  for (title, target) in menu { items.push("<a href='{href(target, page)}'>{title}</a>") }
+  "<img src='{href(logo, page)}' alt=''><nav>{items}</nav>"
+}
+```
+
+`Html` also turns down a whole URL that has a user, or a scheme such as `ftp` or `app`. To allow
+such a scheme, see `stet doc safe_href`.
+
 ## Following links
 
 A client that pages through an API follows each next link inside the API's base, so its token goes
@@ -50,7 +75,7 @@ fn all_issues(api: Link, get: fn(Link) -> Page) -> List<Text> {
   loop {
     page = get(link)
     issues.extend(page.items)
-    next = page.next else return issues  // Such as ?page=3.
+    next = page.next else return issues          // Such as ?page=3.
     if next.trim().is_empty() { return issues }  // That would lead to this page again.
     link = link.follow_inside(next, api)
   }

@@ -1,8 +1,11 @@
-// Writes a page's links as a site generator would.
+// Writes a page's links as README.md shows it.
 import linkparts { Link }
 import markup
 
-fn href(target: Link, page: Link) -> Text { target.relative_to(page) }
+fn href(target: Link, page: Link) -> Text {
+  shortest = target.relative_to(page)
+  if shortest.starts_with("//") { target.text() } else { shortest }
+}
 
 fn header(page: Link, logo: Link, menu: [(Text, Link)]) -> Html {
   var items = List<Html>()
