@@ -1,5 +1,5 @@
 // A server keeps one item for each index, so the :indexed style mustn't use an index twice.
-import linkparts { Link, Record, Value }
+import linkparts { Link, ListStyle, QueryValue, Record, Value }
 import url
 
 fn at(rest: Str) -> Link { Link.parse("https://h/{rest}") }
@@ -12,6 +12,47 @@ test "a second indexed list can't take the first one's indexes" {
 test "nor can a field that's given twice" {
   expect at("")
     .set("f", Record().field("t", ["a"]).field("t", ["b"]), :indexed) fails :index_in_use("f[t][0]")
+}
+
+// Sets or adds the value under `f`, and decodes the link so that its brackets are easy to read.
+fn written(value: any QueryValue) -> Text? {
+  link = if each(false, true) {
+    at("").add("f", value, :indexed)
+  } else {
+    at("").set("f", value, :indexed)
+  }
+
+  link.text().percent_decode()
+}
+
+fn twice(first: any QueryValue, second: any QueryValue) -> Record {
+  Record().field("t", first).field("t", second)
+}
+
+test "nor can an item share its index with a field of the same value, in either order" {
+  field = each(Value.text("a"), Value.record(Record().field("id", "a")), Value.list([]), Value.flag)
+  numbered = Map.of_pairs([(0, field)])
+  expect written(twice(numbered, ["b"])) fails :index_in_use("f[t][0]")
+  expect written(twice(["b"], numbered)) fails :index_in_use("f[t][0]")
+  expect written([twice(numbered, ["b"])]) fails :index_in_use("f[0][t][0]")
+}
+
+test "a field may be named like an index that no item uses" {
+  zero = Map.of_pairs([(0, "a")])
+  expect written(twice(Map.of_pairs([(1, "a")]), ["b"])) == "https://h/?f[t][1]=a&f[t][0]=b"
+  expect written(twice(Map.of_pairs([(0, Value.absent)]), ["b"])) == "https://h/?f[t][0]=b"
+  expect written(twice(zero, [none, some("b")])) == "https://h/?f[t][0]=a&f[t][1]=b"
+  expect written([zero]) == "https://h/?f[0][0]=a"
+  expect written(twice(zero, zero)) == "https://h/?f[t][0]=a&f[t][0]=a"
+}
+
+test "a later call may extend an item" {
+  link = at("?t[0][id]=7")
+  style = each(ListStyle.all)
+  extended = "https://h/?t[0][id]=7&t[0][n]=x"
+  expect link.add("t[0][n]", "x", style).text().percent_decode() == extended
+  expect link.add("t", Map.of_pairs([(0, Record().field("n", "x"))]), style).text().percent_decode()
+    == extended
 }
 
 test "a base's indexes are in use too, however they're spelled" {
