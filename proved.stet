@@ -30,7 +30,8 @@ import ./spec/reader {
   segments_of, split, segments_reached, stays_inside,
 }
 import ./spec/spelling {
-  has_free_indexes, inner_key, is_absent, is_empty, is_writable, params_for, separator_of, text_of,
+  Part, has_free_indexes, has_its_key_to_itself, inner_key, is_absent, is_empty, is_writable,
+  params_for, parts_in, separator_of, text_of,
 }
 
 // ## Bases
@@ -427,6 +428,28 @@ pub proof fn an_added_item_shares_its_index_with_nothing(
     spec added = pairs_in(after)[pairs_in(before).size..]
     add_keeps_every_pair_in_order(link, name, :list(items), :indexed)
     nesting.free_item_is_found(pairs_in(before), added, name, items, at)
+  }
+}
+
+// The same for an item at any depth, whatever else the value holds.
+pub proof fn no_item_shares_its_index(link: Link, name: Str, value: Value, item: Part) {
+  require parts_in(name, value).has(item), item.is_item
+  claim if link.add(name, value, :indexed) returns changed and changed.text() returns after {
+    has_its_key_to_itself(item, params_of(pairs_in(after)))
+  }
+
+  claim if link.set(name, value, :indexed) returns changed and changed.text() returns after {
+    has_its_key_to_itself(item, params_of(pairs_in(after)))
+  }
+
+  if link.add(name, value, :indexed) returns changed {
+    spec added = changed.query_pairs()[link.query_pairs().size..]
+    prove changed.query_pairs() == link.query_pairs() + added
+    nesting.added_item_is_alone(link.query_pairs(), added, name, value, item)
+  }
+
+  if link.set(name, value, :indexed) returns changed {
+    nesting.set_item_is_alone(changed.query_pairs(), name, value, item)
   }
 }
 

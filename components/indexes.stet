@@ -1,14 +1,16 @@
 // Keeps the indexed style from using an index twice. Each list is numbered from 0, and a server has
 // one place for each index, so it would drop the earlier item or merge the two.
 import ../proofs/nesting
-import ../spec/spelling { has_free_indexes, is_absent, item_keys, keys_in_list }
+import ../spec/reader { without_blanks }
+import ../spec/spelling { has_free_indexes, is_absent, is_writable, item_keys, keys_in_list }
 import ./problem { Problem }
 import ./query { belongs_to }
 import ./value { Value }
 
 // Fails if one of the value's items has the key of another, or of one of the earlier pairs.
 pub fn check_indexes(earlier: [Text], name: Str, value: Value) fails Problem {
-  claim succeeds == has_free_indexes(earlier, name, value)
+  proved require is_writable(value, :indexed)
+  claim succeeds == has_free_indexes(without_blanks(earlier), name, value)
 
   var keys = List<Text>()
   _ = add_item_keys(edit keys, name, value)

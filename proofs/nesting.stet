@@ -1,9 +1,10 @@
 // Lemmas about the keys of a nested value's pairs.
 import ../components/pairs { ListStyle }
 import ../components/value { Field, Value }
-import ../spec/reader { has_pair_for, is_under, params_of, params_under }
+import ../spec/reader { has_pair_for, is_under, other_pairs, pairs_for, params_of, params_under }
 import ../spec/spelling {
-  has_free_indexes, indexed_params, inner_key, is_absent, item_keys, keys_in_list, params_for,
+  Part, has_free_indexes, has_its_key_to_itself, indexed_params, inner_key, is_absent, item_keys,
+  params_for, parts_in, parts_in_list,
 }
 
 pub proof fn only_absent_has_no_pair(key: [u8], value: Value, style: ListStyle, earlier: [[u8]]) {
@@ -162,12 +163,13 @@ pub proof fn items_are_under_their_key(key: [u8], value: Value) {
   }
 }
 
-proof fn item_has_a_key(key: [u8], items: [Value], count: Int, at: Int) {
+proof fn item_is_a_part(key: [u8], items: [Value], count: Int, at: Int) {
   require 0 <= at < count <= items.size, not is_absent(items[at], :indexed)
   decreases count
-  claim keys_in_list(key, items, count).has(inner_key(key, signed_decimal(at)))
+  claim parts_in_list(key, items, count)
+    .has(Part { key: inner_key(key, signed_decimal(at)), value: items[at], is_item: true })
 
-  if at < count - 1 { item_has_a_key(key, items, count - 1, at) }
+  if at < count - 1 { item_is_a_part(key, items, count - 1, at) }
 }
 
 pub proof fn free_item_is_found(
@@ -187,7 +189,106 @@ pub proof fn free_item_is_found(
   claim params_under(params_of(earlier + added), own_key)
     == params_for(own_key, items[at], :indexed, [])
 
-  item_has_a_key(key, items, items.size, at)
+  item_is_a_part(key, items, items.size, at)
   item_is_found(key, items, items.size, at)
   prove params_of(earlier + added) == params_of(earlier) + params_of(added)
+}
+
+pub proof fn parts_are_inside(key: [u8], value: Value) {
+  claim every part in parts_in(key, value) { part.key.starts_with(key + "[") }
+
+  if value is :list(items) {
+    prove every at, item in items {
+      every part in parts_in(inner_key(key, signed_decimal(at)), item) {
+        part.key.starts_with(key + "[")
+      }
+    } by {
+      parts_are_inside(inner_key(key, signed_decimal(at)), item)
+    }
+  }
+
+  if value is :record(record) {
+    prove every field in record.fields {
+      every part in parts_in(inner_key(key, field.name), field.value) {
+        part.key.starts_with(key + "[")
+      }
+    } by {
+      parts_are_inside(inner_key(key, field.name), field.value)
+    }
+  }
+}
+
+// Earlier pairs make no difference to what's written under a key that none of them is under.
+proof fn ignores_other_keys(key: [u8], value: Value, earlier: [[u8]], sought: [u8]) {
+  require not has_pair_for(earlier, sought)
+  claim params_under(params_for(key, value, :indexed, earlier), sought)
+    == params_under(params_for(key, value, :indexed, []), sought)
+
+  if value is :record(record) {
+    prove every field in record.fields {
+      params_under(params_for(inner_key(key, field.name), field.value, :indexed, earlier), sought)
+        == params_under(params_for(inner_key(key, field.name), field.value, :indexed, []), sought)
+    } by {
+      ignores_other_keys(inner_key(key, field.name), field.value, earlier, sought)
+    }
+
+    fields_ignore_other_keys(key, record.fields, earlier, sought)
+  }
+}
+
+proof fn fields_ignore_other_keys(key: [u8], fields: [Field], earlier: [[u8]], sought: [u8]) {
+  require every field in fields {
+    params_under(params_for(inner_key(key, field.name), field.value, :indexed, earlier), sought)
+      == params_under(params_for(inner_key(key, field.name), field.value, :indexed, []), sought)
+  }
+
+  decreases fields.size
+  claim params_under(
+    fields.flat_map(
+      field => params_for(inner_key(key, field.name), field.value, :indexed, earlier)
+    ),
+    sought,
+  )
+    == params_under(
+      fields.flat_map(field => params_for(inner_key(key, field.name), field.value, :indexed, [])),
+      sought,
+    )
+
+  if fields.size > 0 {
+    fields_ignore_other_keys(key, fields[..fields.size - 1], earlier, sought)
+  }
+}
+
+pub proof fn added_item_is_alone(
+  earlier: [[u8]],
+  added: [[u8]],
+  name: [u8],
+  value: Value,
+  item: Part,
+) {
+  require parts_in(name, value).has(item), item.is_item, has_free_indexes(earlier, name, value)
+  require params_of(added) == params_for(name, value, :indexed, earlier)
+  claim has_its_key_to_itself(item, params_of(earlier + added))
+
+  ignores_other_keys(name, value, earlier, item.key)
+  prove params_under(params_of(earlier), item.key) == []
+  prove params_of(earlier + added) == params_of(earlier) + params_of(added)
+}
+
+pub proof fn set_item_is_alone(pairs: [[u8]], name: [u8], value: Value, item: Part) {
+  require parts_in(name, value).has(item), item.is_item, has_free_indexes([], name, value)
+  require params_of(pairs_for(pairs, name)) == params_for(name, value, :indexed, [])
+  claim has_its_key_to_itself(item, params_of(pairs))
+
+  parts_are_inside(name, value)
+  other_names_are_apart(pairs, name, item.key)
+}
+
+proof fn other_names_are_apart(pairs: [[u8]], name: [u8], sought: [u8]) {
+  require sought.starts_with(name + "[")
+  decreases pairs.size
+  claim params_under(params_of(pairs), sought)
+    == params_under(params_of(pairs_for(pairs, name)), sought)
+
+  if pairs.size > 0 { other_names_are_apart(pairs[..pairs.size - 1], name, sought) }
 }

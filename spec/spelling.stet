@@ -2,7 +2,7 @@
 // claims use these definitions, and the code doesn't.
 import ../components/pairs { ListStyle }
 import ../components/value { Record, Value }
-import ./reader { Param, has_pair_for, is_for }
+import ./reader { Param, has_pair_for, params_under }
 
 // Whether the value is absent, or holds something and all that it holds is absent.
 pub spec fn is_absent(value: Value, style: ListStyle) -> Bool {
@@ -114,10 +114,49 @@ pub spec fn keys_in_list(key: [u8], items: [Value], count: Int) -> [[u8]] {
     + if is_absent(item, :indexed) { [] } else { [own] }
 }
 
+// An item or a field, with its full key.
+pub spec data Part { key: List<u8>, value: Value, is_item: Bool }
+
+// The items and fields that the indexed style writes, at any depth.
+pub spec fn parts_in(key: [u8], value: Value) -> [Part] {
+  match value {
+    :absent | :flag | :text(_) => []
+    :list(items) => parts_in_list(key, items, items.size)
+    :record(record) => record.fields.flat_map(
+      field => parts_in(inner_key(key, field.name), field.value) + unless_absent(Part {
+        key: inner_key(key, field.name),
+        value: field.value,
+        is_item: false,
+      })
+    )
+  }
+}
+
+// The first `count` items, each after the parts that are inside it.
+pub spec fn parts_in_list(key: [u8], items: [Value], count: Int) -> [Part] {
+  if not 0 < count <= items.size { return [] }
+
+  own = inner_key(key, signed_decimal(count - 1))
+  parts_in_list(key, items, count - 1)
+    + parts_in(own, items[count - 1])
+    + unless_absent(Part { key: own, value: items[count - 1], is_item: true })
+}
+
+pub spec fn unless_absent(part: Part) -> [Part] {
+  if is_absent(part.value, :indexed) { [] } else { [part] }
+}
+
+// Whether the part's own pairs are all that a server finds under its key.
+pub spec fn has_its_key_to_itself(part: Part, params: [Param]) -> Bool {
+  params_under(params, part.key) == params_for(part.key, part.value, :indexed, [])
+}
+
 // Whether each of the value's items would have its key to itself, after the earlier pairs.
 pub spec fn has_free_indexes(earlier: [[u8]], name: [u8], value: Value) -> Bool {
-  keys = item_keys(name, value)
-  keys.all_distinct(key => key) and every key in keys {
-    every pair in earlier { not is_for(pair, key) }
+  every part in parts_in(name, value) {
+    if part.is_item {
+      not has_pair_for(earlier, part.key)
+        and has_its_key_to_itself(part, params_for(name, value, :indexed, []))
+    }
   }
 }

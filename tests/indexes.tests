@@ -127,3 +127,57 @@ test "whatever is added or set, a server finds one item at each index" (calls: L
     expect_one_item_at_each_index(link)
   }
 }
+
+// These fields are named like indexes, so they often meet a list's items.
+type Tree = leaf | absent | list(List<Tree>) | record(List<(Digit, Tree)>)
+type Digit = Int where 0 <= it <= 1
+
+// The key of each pair that a value writes, and of each of its items with how many pairs that has.
+type Layout { pairs: List<Text> = [], items: List<(Text, Int)> = [] }
+
+fn Layout.value_for(edit self, key: Str, tree: Tree) -> Value {
+  if tree is :leaf | :list([]) | :record([]) { @pairs.push(key) }
+
+  match tree {
+    :leaf => :flag
+    :absent => :absent
+    :list(trees) => {
+      var items = List<Value>()
+      for index, item in trees {
+        before = @pairs.size
+        items.push(@value_for("{key}[{index}]", item))
+        if @pairs.size > before { @items.push(("{key}[{index}]", @pairs.size - before)) }
+      }
+
+      :list(items)
+    }
+    :record(fields) => {
+      var record = Record()
+      for (name, field) in fields {
+        record = record.field("{name}", @value_for("{key}[{name}]", field))
+      }
+
+      :record(record)
+    }
+  }
+}
+
+test "a value is refused just if an item's key would have a pair that isn't the item's" (
+  first: Tree,
+  second: Tree,
+) {
+  var layout = Layout {}
+  value = layout.value_for("f", :record([(0, first), (0, second)]))
+  shared_keys = layout.items
+    .filter(((key, own)) => layout.pairs.count(pair => pair.starts_with(key)) > own)
+    .map(item => item.0)
+
+  text = written(value) catch :index_in_use(key) {
+    expect shared_keys.has(key)
+    return
+  }
+
+  expect shared_keys.is_empty()
+  expect text
+    == "https://h/" + if layout.pairs.is_empty() { "" } else { "?" + layout.pairs.join("&") }
+}
