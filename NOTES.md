@@ -16,7 +16,8 @@
 6. What I put in a segment, a query or a fragment is what the other side decodes.
 7. A link never names its scheme's default port, and still leads to the port that I gave.
 8. A call that changes one part of a link leaves the other parts alone.
-9. An indexed item never takes an index that's already in use.
+9. An indexed item never shares its index with another part of the same value, or with a pair that
+   was already there.
 10. A value that holds only absent values writes nothing.
 11. Adding an empty list to a name that's already in the query leaves the link as it was.
 12. A link that I follow inside a base never leaves it, whatever the reference.

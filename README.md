@@ -181,7 +181,10 @@ key, such as `t=a`, `t[0]=a` or `t` for the key `t`. But a bare name that's alre
 be a flag, so a later `add` keeps it: adding an empty list and then `"a"` gives `t&t=a`.
 
 Only `:indexed` can write a list that holds lists, records or absent items. It numbers each list
-from 0 and refuses to use an index twice, so pass all of a name's items in one list.
+from 0 and refuses to use an index twice, so pass all of a name's items in one list. An index is in
+use if the query already has a pair under the item's key, or if another part of the same value
+writes one, as a Map's key 0 can in a field that's given twice. What's absent uses no index. A later
+call may still add a field or a name such as `t[0][n]`, to extend that item.
 
 `add` writes the style that it's given, even beside another. Adding `["c"]` to `t=a,b` gives
 `t=a,b&t=c`, of which some servers keep only the last.
@@ -237,17 +240,15 @@ matching, and spec/order.stet has those for sorting.
   puts the new ones where the name's first was.
 - The new pairs decode to exactly what "Query values" says, in every style and at any depth. So a
   server finds a list's items in order, an indexed item at its index, and a field by its name.
-- An indexed item mustn't take an index that's in use. That's proved for the indexes that the query
-  already had, and for those of other items. It isn't for a field that's named like an index, such
-  as a Map's key 0, which can share one if it's in the same value (a bug, in REVIEWS.md). A field or
-  a name such as `t[0]` that's added later can too.
+- After `set` or `add`, the only pairs under an indexed item's key are that item's own, at any
+  depth. It shares its index with no other part of the value, and with no pair that was there.
 - Adding an empty list or record to a name that's in the query leaves the link as it was.
 - An absent value writes nothing, and that includes one that holds only absent values: `add` leaves
   the link as it was, and `set` does what `without` does. Any other value, even an empty one, leaves
   the query with a pair under its key. An item or a field is written by the same rule.
 - A value is refused only if its name is empty, a field's name is empty or has a bracket, an item
   has its list's separator, a list needs `:indexed`, or an item's index is taken by an earlier pair
-  or another item. Those are always refused, at any depth.
+  or another part of the value. Those are always refused, at any depth.
 - A text becomes itself, a Bool `true` or `false`, and an integer its digits.
 - A fragment decodes to its value. `without_query` and `without_fragment` remove their part. A call
   that changes the query or the fragment leaves every other part alone.

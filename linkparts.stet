@@ -126,7 +126,8 @@ pub fn Link.set(take self, name: Str, value: any QueryValue, style: ListStyle = 
 // Adds a value at the end of the query, and keeps those that the name already has. An empty
 // list or record, at any depth, adds nothing if the query already has a pair under its key.
 //
-// An indexed list is numbered from 0, so this fails if the query already has one of its indexes.
+// An indexed list is numbered from 0, so this fails if the query already has one of its indexes,
+// or if another part of the value writes one.
 pub fn Link.add(take self, name: Str, value: any QueryValue, style: ListStyle = :repeat) -> Link
     fails Problem {
   @query.add(new_pairs(@query.pairs, name, value.query_value(), style))

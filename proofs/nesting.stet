@@ -3,8 +3,8 @@ import ../components/pairs { ListStyle }
 import ../components/value { Field, Value }
 import ../spec/reader { has_pair_for, is_under, other_pairs, pairs_for, params_of, params_under }
 import ../spec/spelling {
-  Part, has_free_indexes, has_its_key_to_itself, indexed_params, inner_key, is_absent, item_keys,
-  params_for, parts_in, parts_in_list,
+  Part, has_free_indexes, has_its_key_to_itself, indexed_params, inner_key, is_absent, params_for,
+  parts_in, parts_in_list,
 }
 
 pub proof fn only_absent_has_no_pair(key: [u8], value: Value, style: ListStyle, earlier: [[u8]]) {
@@ -51,7 +51,7 @@ proof fn absent_items_have_no_pair(key: [u8], items: [Value], count: Int) {
   if count > 0 { absent_items_have_no_pair(key, items, count - 1) }
 }
 
-proof fn stay_under_their_key(key: [u8], value: Value, style: ListStyle, earlier: [[u8]]) {
+pub proof fn stay_under_their_key(key: [u8], value: Value, style: ListStyle, earlier: [[u8]]) {
   claim every param in params_for(key, value, style, earlier) { is_under(param.key, key) }
 
   if value is :list(items) {
@@ -140,26 +140,6 @@ pub proof fn item_is_found(key: [u8], items: [Value], count: Int, at: Int) {
       signed_decimal(at),
       [],
     )
-  }
-}
-
-pub proof fn items_are_under_their_key(key: [u8], value: Value) {
-  claim every inner in item_keys(key, value) { is_under(inner, key) }
-
-  if value is :list(items) {
-    prove every at, item in items {
-      every inner in item_keys(inner_key(key, signed_decimal(at)), item) { is_under(inner, key) }
-    } by {
-      items_are_under_their_key(inner_key(key, signed_decimal(at)), item)
-    }
-  }
-
-  if value is :record(record) {
-    prove every field in record.fields {
-      every inner in item_keys(inner_key(key, field.name), field.value) { is_under(inner, key) }
-    } by {
-      items_are_under_their_key(inner_key(key, field.name), field.value)
-    }
   }
 }
 

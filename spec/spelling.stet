@@ -1,7 +1,7 @@
 // What a server should find in a query for each value, written from the table in README.md. The
 // claims use these definitions, and the code doesn't.
 import ../components/pairs { ListStyle }
-import ../components/value { Record, Value }
+import ../components/value { Field, Record, Value }
 import ./reader { Param, has_pair_for, params_under }
 
 // Whether the value is absent, or holds something and all that it holds is absent.
@@ -93,53 +93,42 @@ pub spec fn is_field_name(name: [u8]) -> Bool {
   name != "" and not name.has('[') and not name.has(']')
 }
 
-// The key of each item that the indexed style writes, at any depth.
-pub spec fn item_keys(key: [u8], value: Value) -> [[u8]] {
-  match value {
-    :absent | :flag | :text(_) => []
-    :list(items) => keys_in_list(key, items, items.size)
-    :record(record) =>
-      record.fields.flat_map(field => item_keys(inner_key(key, field.name), field.value))
-  }
-}
-
-// Those of the first `count` items, each after the ones that are inside it.
-pub spec fn keys_in_list(key: [u8], items: [Value], count: Int) -> [[u8]] {
-  if not 0 < count <= items.size { return [] }
-
-  own = inner_key(key, signed_decimal(count - 1))
-  item = items[count - 1]
-  keys_in_list(key, items, count - 1)
-    + item_keys(own, item)
-    + if is_absent(item, :indexed) { [] } else { [own] }
-}
-
 // An item or a field, with its full key.
 pub spec data Part { key: List<u8>, value: Value, is_item: Bool }
 
 // The items and fields that the indexed style writes, at any depth.
 pub spec fn parts_in(key: [u8], value: Value) -> [Part] {
+  claim every part in result { not is_absent(part.value, :indexed) }
+
   match value {
     :absent | :flag | :text(_) => []
     :list(items) => parts_in_list(key, items, items.size)
-    :record(record) => record.fields.flat_map(
-      field => parts_in(inner_key(key, field.name), field.value) + unless_absent(Part {
-        key: inner_key(key, field.name),
-        value: field.value,
-        is_item: false,
-      })
-    )
+    :record(record) => parts_in_record(key, record.fields, record.fields.size)
   }
 }
 
 // The first `count` items, each after the parts that are inside it.
 pub spec fn parts_in_list(key: [u8], items: [Value], count: Int) -> [Part] {
+  claim every part in result { not is_absent(part.value, :indexed) }
+
   if not 0 < count <= items.size { return [] }
 
   own = inner_key(key, signed_decimal(count - 1))
   parts_in_list(key, items, count - 1)
     + parts_in(own, items[count - 1])
     + unless_absent(Part { key: own, value: items[count - 1], is_item: true })
+}
+
+// The same for the first `count` fields.
+pub spec fn parts_in_record(key: [u8], fields: [Field], count: Int) -> [Part] {
+  claim every part in result { not is_absent(part.value, :indexed) }
+
+  if not 0 < count <= fields.size { return [] }
+
+  own = inner_key(key, fields[count - 1].name)
+  parts_in_record(key, fields, count - 1)
+    + parts_in(own, fields[count - 1].value)
+    + unless_absent(Part { key: own, value: fields[count - 1].value, is_item: false })
 }
 
 pub spec fn unless_absent(part: Part) -> [Part] {
