@@ -1,0 +1,48 @@
+// A link that a page shows mustn't run a script, so some schemes are refused.
+import linkparts { Link }
+
+fn home() -> Link { Link.parse("https://h/") }
+
+// The link's text, or else the problem's.
+fn outcome<E: Shown>(call: fn() -> Link fails E) -> Text {
+  call().text() catch problem { "{problem}" }
+}
+
+test "a refused scheme has a problem of its own, with or without a host" {
+  (address, scheme) = each(
+    ("javascript://h/%0Aalert(1)", "javascript"),
+    (" JavaScript://h/x", "javascript"),
+    ("javascript:alert(1)", "javascript"),
+    ("vbscript://h/x", "vbscript"),
+    ("data://h/x", "data"),
+    ("data:text/plain,a", "data"),
+    ("FILE://h/a", "file"),
+    ("file:///a", "file"),
+    (`file:///C:\a`, "file"),
+  )
+
+  expect outcome(() => home().follow(address)) == "the scheme {scheme} is refused"
+  expect outcome(() => home().follow_inside(address, home())) == "the scheme {scheme} is refused"
+  expect outcome(() => Link.parse(address)) == "the scheme {scheme} is refused"
+}
+
+test "an address that only looks like one of those isn't refused for its scheme" {
+  (reference, reached) = each(
+    ("database://h/a", "database://h/a"),
+    ("app://h/a", "app://h/a"),
+    ("./javascript:x", "https://h/javascript:x"),
+    ("?u=javascript://h/", "https://h/?u=javascript://h/"),
+    ("data", "https://h/data"),
+  )
+
+  expect home().follow(reference).text() == reached
+  expect Link.parse(each("mailto:a@b.example", "data")) fails :missing_host
+  expect home().follow("mailto:a@b.example") fails :missing_host
+}
+
+// A browser would drop these characters, and then find the scheme.
+test "a control character can't hide a scheme" {
+  address = each("java\tscript://h/x", "javascript\n://h/x", "\u{1}javascript://h/x")
+  expect Link.parse(address) fails :malformed_address
+  expect home().follow(address) fails :malformed_address
+}
