@@ -25,9 +25,9 @@ import ./spec/finding {
 }
 import ./spec/order { are_in_key_order, ask_the_same }
 import ./spec/reader {
-  Components, climbs, decoded, host_of, follow, has_pair_for, implied_port, is_dot_segment, marked,
-  other_pairs, pairs_for, pairs_in, params_of, params_under, port_of, port_reached, resolve,
-  segments_of, split, segments_reached, stays_inside,
+  Components, climbs, decoded, host_of, follow, has_pair_for, implied_port, is_dot_segment,
+  is_refused_scheme, marked, other_pairs, pairs_for, pairs_in, params_of, params_under, port_of,
+  port_reached, resolve, segments_of, split, segments_reached, stays_inside,
 }
 import ./spec/spelling {
   Part, has_free_indexes, has_its_key_to_itself, inner_key, is_absent, is_empty, is_writable,
@@ -41,6 +41,10 @@ spec fn repaired(address: Str) -> [u8] { url.repair_spec(address.trim(), false, 
 
 pub proof fn links_are_equal_if_their_texts_are(a: Link, b: Link) {
   claim (a == b) == (a.text() == b.text())
+}
+
+pub proof fn no_link_has_a_refused_scheme(link: Link) {
+  claim split(link.text()).scheme is some(scheme) and not is_refused_scheme(scheme)
 }
 
 pub proof fn no_link_has_a_default_port(link: Link) {

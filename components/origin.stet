@@ -1,6 +1,8 @@
 // The part of a link before its path, which nothing changes once it has been parsed.
 import url
-import ../spec/reader { Components, host_of, implied_port, is_undivided, port_of, user_of }
+import ../spec/reader {
+  Components, host_of, implied_port, is_refused_scheme, is_undivided, port_of, user_of,
+}
 import ../spec/tidiness { are_tidy_parts, has_only_url_bytes, is_escaped }
 import ./problem { Problem }
 
@@ -12,6 +14,7 @@ pub type Origin {
   pub readonly port: u16?,
 }
   claim is_undivided(@scheme) and not @scheme.has(':')
+  claim not is_refused_scheme(@scheme)
   claim is_undivided(@user else "") and not (@user else "").has('@')
   claim is_undivided(@host) and not @host.has('@') and port_of(@host) is none
   claim if @port is some(port) { implied_port(@scheme) != some(Int(port)) }

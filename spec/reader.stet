@@ -60,6 +60,12 @@ pub spec fn implied_port(scheme: [u8]) -> Int? {
   none
 }
 
+// Whether a browser would run the address, take it as the content itself, or read a local file.
+pub spec fn is_refused_scheme(scheme: [u8]) -> Bool {
+  name = scheme.lower_ascii()
+  name == "javascript" or name == "vbscript" or name == "data" or name == "file"
+}
+
 // The port that a client connects to.
 pub spec fn port_reached(address: [u8]) -> Int? {
   digits = port_of(split(address).authority else [])
