@@ -28,10 +28,13 @@
     once they're sorted. The order of one key's pairs is part of what a link asks for, by rule 4.
 16. Sorting loses no pair, adds none and respells none, and leaves the rest of the link alone.
 17. Sorting a sorted link changes nothing.
+18. No link has the scheme `javascript`, `vbscript`, `data` or `file`, however I came by it.
 
 ## Other rules
-- A base needs a scheme and a host. `file:` is refused, since browsers resolve links there by other
-  rules. A host has to be ASCII, so give an international one in Punycode.
+- A base needs a scheme and a host. A host has to be ASCII, so give an international one in
+  Punycode.
+- The scheme is judged first, so `file:///C:\a` is refused for its scheme, though it's malformed
+  too. A scheme with a control character in it or before it is just malformed.
 - The default ports are those of http, https, ws, wss and ftp. Only under those schemes is the host
   put in lowercase. An empty path becomes `/` under every scheme.
 - A base keeps its user, its query and its fragment, and the spelling of its escapes. What a URL
@@ -82,4 +85,5 @@
 - A slot's value that isn't UTF-8 is no match, and not a refusal.
 - An empty template matches only the base's own path, with its trailing slash if it has one.
 - A `Problem` repeats no address, reference or value. It does name a slot or a key that the caller
-  gave, and that includes a Map's, but never a key that it found in a link.
+  gave, and that includes a Map's, but never a key that it found in a link. It names a refused
+  scheme, in lowercase.

@@ -92,6 +92,12 @@ fn user_id(api: Link, request: Link, location: Str) -> Text? {
 **Following without a base can lead anywhere.** `follow` goes wherever the reference says, as
 `//evil.example` or `/admin` does, so use `follow_inside` for any request that carries a secret.
 
+The schemes `javascript`, `vbscript`, `data` and `file` are refused, in any letter case, both as a
+base and when following. The problem is `:refused_scheme`, whether or not there's a host. **Another
+scheme may open an app,** as `app://h/a` does, so check `scheme()` before you show a link that came
+from outside. **A link's text still has to be escaped in a page,** since it can hold `'` and `&`.
+`Html` does that for you.
+
 A link is *inside* a base if all of these hold. Queries and fragments don't count.
 - It has the base's scheme, host and port, and either no user or the base's.
 - Its path begins with the base's segments, each compared after decoding. The base's trailing slash
@@ -134,7 +140,7 @@ fails with a `Problem`, which prints as a sentence.
 
 | Call | What it does |
 |-|-|
-| `Link.parse(address)` | Reads an absolute URL. It drops a default port and resolves `.` and `..`. |
+| `Link.parse(address)` | Reads an absolute URL. It drops a default port and resolves `.` and `..`. It refuses the schemes `javascript`, `vbscript`, `data` and `file`. |
 | `segment(value)`, `segments(names)` | Appends one segment for each value, which may be anything that prints: text, a number, a date, an id. It refuses an empty one, `.`, and one with `..` as a whole part. For a file's path, write `segments(path.split('/').list())`. |
 | `Template.parse(path)`, `fill(name, value)` | Reads a path with `{named}` slots, and fills one. |
 | `append(template)` | Appends a template, and refuses one with a slot still open. |
@@ -214,6 +220,8 @@ table of query values. spec/finding.stet and spec/filling.stet have the rules fo
 matching, and spec/order.stet has those for sorting.
 
 **Bases**
+- No link has the scheme `javascript`, `vbscript`, `data` or `file`, in any letter case, however it
+  was made. `Link.parse` gives `:refused_scheme` exactly for an address that begins with one.
 - No link names its scheme's default port. A base that's accepted still leads to the port that its
   address did, and keeps its scheme, user, host, path, query and fragment. The scheme and a web host
   are put in lowercase, dot segments are resolved, and characters such as a space or a brace are
@@ -312,7 +320,8 @@ No call panics by reading past the end of a text or a list.
   `List<Value>`, though other kinds of them run the same code.
 - Which of two equally short relative links is chosen.
 - That `segments` doesn't compile with one text in place of a list.
-- Which `Problem` a refusal gives, and that its message repeats no address, reference or value.
+- Which `Problem` a refusal gives, other than for a base's scheme, and that its message repeats
+  no address, reference or value.
 - That the proofs' reader agrees with the standard library's `url.resolve`.
 
 ## Large inputs

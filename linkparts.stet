@@ -9,7 +9,7 @@ import ./components/encoding { decode, kept_in_fragment }
 import ./components/indexes { check_indexes }
 import ./components/lookup
 import ./components/matching { check_unambiguous, slot_values }
-import ./components/origin { Origin }
+import ./components/origin { Origin, check_scheme }
 import ./components/pairs
 import ./components/path { LinkPath }
 import ./components/problem
@@ -24,8 +24,8 @@ import ./proofs/shortness
 import ./proofs/splitting
 import ./proofs/walking
 import ./spec/reader {
-  Components, decoded, follow, pairs_in, params_of, recompose, segments_of, segments_reached, split,
-  without_blanks,
+  Components, decoded, follow, has_refused_scheme, pairs_in, params_of, recompose, segments_of,
+  segments_reached, split, without_blanks,
 }
 import ./spec/spelling { has_free_indexes, is_writable, params_for }
 import ./spec/tidiness { is_escaped, is_tidy }
@@ -47,11 +47,13 @@ pub Link is Equal
 
 // Reads an absolute URL, to use as a base or as a page. It drops a default port, resolves `.` and
 // `..`, and encodes what a URL can't hold, such as a space. Escapes are kept as they're written.
+// It refuses the schemes `javascript`, `vbscript`, `data` and `file`.
 //
 // Careful: this trusts its text to say where the link leads, so don't put outside data in it.
 pub fn Link.parse(address: Str) -> Link fails Problem {
   spec given = url.repair_spec(address.trim(), false, false)
 
+  claim (fails :refused_scheme(_)) == has_refused_scheme(address.trim())
   claim if succeeds {
     result.components().query == given.url_query()
       and result.components().fragment == given.url_fragment()
@@ -68,8 +70,13 @@ pub fn Link.parse(address: Str) -> Link fails Problem {
       }
   }
 
+  check_scheme(address.trim())
   repaired = url.repair(address) else fail :malformed_address
   parts = url.parse(repaired) else fail :malformed_address
+  proof if parts.raw_scheme is some(scheme) {
+    repairing.makes_no_refused_scheme(address.trim(), scheme)
+  }
+
   proof if parts.raw_scheme is not none and parts.raw_host is not none {
     repairing.repairs_to_tidy_parts(address.trim(), parts)
     repairing.splits_alike(repaired, parts)

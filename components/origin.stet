@@ -1,7 +1,8 @@
 // The part of a link before its path, which nothing changes once it has been parsed.
 import url
 import ../spec/reader {
-  Components, host_of, implied_port, is_refused_scheme, is_undivided, port_of, user_of,
+  Components, has_refused_scheme, host_of, implied_port, is_refused_scheme, is_undivided, port_of,
+  user_of,
 }
 import ../spec/tidiness { are_tidy_parts, has_only_url_bytes, is_escaped }
 import ./problem { Problem }
@@ -33,7 +34,20 @@ table default_port(scheme: Str) -> u16? {
   else             => none
 }
 
+// Fails if the address begins with a scheme that no link may have, whatever comes after it.
+//
+// In a page, the first three can run a script. Browsers give drive letters and hosts their own
+// rules in a file: URL, so a relative link there could miss its target.
+pub fn check_scheme(address: Str) fails Problem {
+  claim fails == has_refused_scheme(address)
+
+  (written, some(_)) = address.cut(':') else return
+  scheme = written.lower_ascii()
+  if scheme is "javascript" | "vbscript" | "data" | "file" { fail :refused_scheme(scheme) }
+}
+
 pub fn Origin.from_parts(parts: url.Parts) -> Origin fails Problem {
+  proved require not is_refused_scheme(parts.raw_scheme else "")
   proved require url.is_split_at_delimiters(parts)
   proved require parts.raw_scheme is none or parts.raw_host is none or are_tidy_parts(parts)
   claim if succeeds {
@@ -53,10 +67,7 @@ pub fn Origin.from_parts(parts: url.Parts) -> Origin fails Problem {
 
   scheme = (parts.raw_scheme else fail :missing_host).lower_ascii()
   host = parts.raw_host else fail :missing_host
-
-  // Browsers give drive letters and hosts their own rules in a file: URL, so a relative link there
-  // could miss its target.
-  if host.is_empty() or scheme == "file" { fail :missing_host }
+  if host.is_empty() { fail :missing_host }
 
   usual_port = default_port(scheme)
   Origin {

@@ -2,6 +2,7 @@
 pub type Problem =
   | malformed_address
   | missing_host
+  | refused_scheme(scheme: Text)
   | empty_segment
   | dot_segment
   | malformed_template
@@ -26,6 +27,7 @@ pub Problem is Shown {
       :malformed_address => "the address isn't a valid URL"
       :missing_host =>
         "the address must begin with a scheme and a host, as https://example.com does"
+      :refused_scheme(scheme) => "the scheme {scheme} is refused"
       :empty_segment => "a path segment can't be empty"
       :dot_segment => "a path segment can't be . or have .. as a whole part"
       :malformed_template => "a template has a ?, a #, a % or braces that aren't around a name"

@@ -2,7 +2,8 @@
 import url
 import ../components/origin { Origin }
 import ../spec/reader {
-  Components, cut_scheme, host_of, marked, port_of, recompose, split, user_of, without_dots,
+  Components, cut_scheme, has_refused_scheme, host_of, is_refused_scheme, marked, port_of,
+  recompose, split, user_of, without_dots,
 }
 import ../spec/tidiness { are_tidy_parts, has_only_url_bytes, is_escaped, is_tidy, is_url_byte }
 import ./splitting { splits_back }
@@ -147,6 +148,26 @@ proof fn is_copied(text: [u8], rest: [u8], asks: Bool, hash: Bool) {
     == text + url.repair_spec(rest, asks or text.has('?'), hash)
 
   if text.size > 0 { is_copied(text[1..], rest, asks or text[0] == '?', hash) }
+}
+
+pub proof fn makes_no_refused_scheme(address: [u8], scheme: [u8]) {
+  require url.repair_spec(address, false, false).starts_with(scheme + ":")
+  claim if is_refused_scheme(scheme) { has_refused_scheme(address) }
+
+  if is_refused_scheme(scheme) {
+    prove every c in scheme { c.is_letter() }
+    writes_only_escapes(address, scheme + ":", false, false)
+  }
+}
+
+proof fn writes_only_escapes(text: [u8], start: [u8], asks: Bool, hash: Bool) {
+  require url.repair_spec(text, asks, hash).starts_with(start), not start.has('%')
+  decreases text.size
+  claim text.starts_with(start)
+
+  if start.size > 0 and text.size > 0 {
+    writes_only_escapes(text[1..], start[1..], asks or text[0] == '?', hash or text[0] == '#')
+  }
 }
 
 pub spec fn are_absolute_parts_of(parts: url.Parts, address: [u8]) -> Bool {

@@ -66,6 +66,10 @@ pub spec fn is_refused_scheme(scheme: [u8]) -> Bool {
   name == "javascript" or name == "vbscript" or name == "data" or name == "file"
 }
 
+pub spec fn has_refused_scheme(address: [u8]) -> Bool {
+  cut_scheme(address).0 is some(scheme) and is_refused_scheme(scheme)
+}
+
 // The port that a client connects to.
 pub spec fn port_reached(address: [u8]) -> Int? {
   digits = port_of(split(address).authority else [])

@@ -38,7 +38,8 @@ test "a reference is repaired as a base is" {
 
 test "a reference is refused as a base is" {
   page = Link.parse("https://h/v2/issues")
-  expect page.follow(each("mailto:a@b.example", "file:///a")) fails :missing_host
+  expect page.follow("mailto:a@b.example") fails :missing_host
+  expect page.follow("file:///a") fails :refused_scheme("file")
 
   reference = each("https:x", "///evil.example", `/\evil.example`, "a\tb", "1:2", "//", "//127.1")
   expect page.follow(reference) fails :malformed_address

@@ -26,6 +26,21 @@ test "a refused scheme has a problem of its own, with or without a host" {
   expect outcome(() => Link.parse(address)) == "the scheme {scheme} is refused"
 }
 
+test "that holds in any letter case, and the problem repeats nothing of the rest" (
+  capitals: u16,
+  rest: Text,
+) {
+  scheme = each("javascript", "vbscript", "data", "file")
+  var address = ""
+  for at, c in scheme.bytes {
+    address.push(if (capitals >> at) & 1 == 1 { c.upper_ascii() } else { c })
+  }
+
+  address.add(each(":", "://h/") + rest)
+  expect outcome(() => Link.parse(address)) == "the scheme {scheme} is refused"
+  expect outcome(() => home().follow(address)) == "the scheme {scheme} is refused"
+}
+
 test "an address that only looks like one of those isn't refused for its scheme" {
   (reference, reached) = each(
     ("database://h/a", "database://h/a"),
