@@ -45,6 +45,32 @@ test "a call that has nothing to change leaves the query's text as it was" {
   expect link.add("a", Value.absent) == link
 }
 
+test "removing a name drops the query's blanks, and the ? if no pair is left" {
+  (before, name, after) = each(
+    ("list?page=2&", "page", "list"),
+    ("list?&page=2", "page", "list"),
+    ("list?page=2&#top", "page", "list#top"),
+    ("list?=&page=2&", "page", "list?="),
+    ("list?a=1&&b", "b", "list?a=1"),
+    ("list?a=1&&b", "a", "list?b"),
+  )
+
+  expect at(before).without(name) == at(after)
+  expect at(before).set(name, Value.absent) == at(after)
+}
+
+test "so does replacing one, and the other pairs keep their spelling" {
+  expect at("list?&page=2&&q=a+b&").set("page", 3) == at("list?page=3&q=a+b")
+}
+
+test "blanks stay if the name isn't found, and when a value is added" {
+  link = at(each("list?a=1&&b", "list?"))
+  expect link.without("x") == link
+  expect at("list?a&&b&").set("c", 1) == at("list?a&&b&c=1")
+  expect at("list?a&&b&").add("c", 1) == at("list?a&&b&c=1")
+  expect at("list?a&&b&").add("a", 1) == at("list?a&&b&a=1")
+}
+
 test "a value needs a name" {
   expect at("").set("", 1) fails :empty_name
   expect at("").add("", Value.flag) fails :empty_name
