@@ -259,6 +259,11 @@ spec fn differs_only_in_query(before: [u8], after: [u8]) -> Bool {
   split(after) == Components { ..split(before), query: split(after).query }
 }
 
+// A bare `?` counts as a blank, and so does an `&` at either end or beside another.
+spec fn has_blank(address: [u8]) -> Bool {
+  split(address).query is some(query) and query.parts('&').has("")
+}
+
 pub proof fn add_keeps_every_pair_in_order(link: Link, name: Str, value: Value, style: ListStyle) {
   spec before = pairs_in(link.text())
 
@@ -352,6 +357,29 @@ pub fn only_what_would_be_lost_is_refused(
 pub proof fn without_removes_only_its_name(link: Link, name: Str) {
   claim differs_only_in_query(link.text(), link.without(name).text())
   claim pairs_in(link.without(name).text()) == other_pairs(pairs_in(link.text()), name)
+}
+
+pub proof fn replacing_a_name_leaves_no_blank(
+  link: Link,
+  name: Str,
+  value: Value,
+  style: ListStyle,
+) {
+  claim if link.text() returns before and has_pair_for(pairs_in(before), name) {
+    not has_blank(link.without(name).text())
+  }
+
+  claim if link.text() returns before
+      and has_pair_for(pairs_in(before), name)
+      and link.set(name, value, style) returns changed {
+    not has_blank(changed.text())
+  }
+}
+
+// An empty name is left out, since it finds the blanks themselves.
+pub proof fn removing_a_missing_name_changes_nothing(link: Link, name: Str) {
+  require name != ""
+  claim if not has_pair_for(pairs_in(link.text()), name) { link.without(name) == link }
 }
 
 pub proof fn without_query_removes_only_the_query(link: Link) {
@@ -504,7 +532,7 @@ pub proof fn a_sorted_query_is_in_order_and_has_no_blank(link: Link) {
   spec after = link.sort_query().text()
 
   claim are_in_key_order(pairs_in(after))
-  claim if split(after).query is some(query) { not query.parts('&').has("") }
+  claim not has_blank(after)
 }
 
 pub proof fn sorting_keeps_a_repeated_keys_order(link: Link) {

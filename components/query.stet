@@ -4,7 +4,9 @@ import ../proofs/sifting
 import ../proofs/sorting
 import ../proofs/splitting
 import ../spec/order { are_in_key_order, ask_the_same }
-import ../spec/reader { is_for, key_of, other_pairs, pairs_for, place_of, without_blanks }
+import ../spec/reader {
+  has_pair_for, is_for, key_of, other_pairs, pairs_for, place_of, without_blanks,
+}
 import ../spec/tidiness { has_only_url_bytes }
 
 // Each pair is percent-encoded, and is `key=value` or a bare `key`. Those of a parsed address keep
@@ -56,6 +58,7 @@ pub fn Query.replace(edit self, name: Str, take added: List<Text>) {
   proved require every pair in added { pair.size > 0 and is_for(pair, name) }
   claim other_pairs(without_blanks(@pairs), name) == other_pairs(without_blanks(old @pairs), name)
   claim pairs_for(without_blanks(@pairs), name) == old added
+  claim if has_pair_for(without_blanks(old @pairs), name) { not @pairs.has("") }
   claim if name != "" {
     is_in_place(without_blanks(old @pairs), without_blanks(@pairs), name)
   }

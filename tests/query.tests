@@ -37,7 +37,6 @@ test "a base that ends in a separator doesn't get another" {
   expect at("?").without("a") == at("?")
 }
 
-// The claims about a query's pairs skip empty ones, so they would allow a stray ? or &.
 test "a call that has nothing to change leaves the query's text as it was" {
   link = at(each("", "?", "?a", "?a=1&", "?&a=1&&b"))
   expect link.without("x") == link
@@ -143,4 +142,40 @@ test "a query behaves like a plain list of names and values" (steps: List<Step>)
     expect url.parse_query(text.cut('?').1 else "") == model
     expect text.has('?') != model.is_empty()
   }
+}
+
+table Piece | spelling: Str | is_for_a: Bool {
+  blank     | ""            | false
+  plain     | "a=1"         | true
+  field     | "%61[x]"      | true
+  other     | "ab=+"        | false
+  nameless  | "="           | false
+}
+
+fn with_query(pairs: [Str]) -> Link {
+  at(if pairs.is_empty() { "#top" } else { "?{pairs.join("&")}#top" })
+}
+
+test "a query loses its blanks just if a name's pairs are replaced or removed" (
+  pieces: List<Piece>,
+) {
+  given = pieces.map(piece => piece.spelling)
+  link = with_query(given)
+
+  // A blank at the end is the separator for a new pair.
+  added =
+    with_query((if given.last() == "" { given[..given.size - 1] } else { given[..] }) + ["a=2"])
+  expect link.add("a", 2) == added
+
+  first = pieces.find_where(piece => piece.is_for_a) else {
+    expect link.without("a") == link and link.set("a", 2) == added
+    return
+  }
+
+  before = given[..first].filter(pair => pair != "")
+  after = pieces[first..]
+    .filter(piece => not piece.is_for_a and piece != :blank)
+    .map(piece => piece.spelling)
+  expect link.without("a") == with_query(before + after)
+  expect link.set("a", 2) == with_query(before + ["a=2"] + after)
 }
