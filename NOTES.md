@@ -29,6 +29,7 @@
 16. Sorting loses no pair, adds none and respells none, and leaves the rest of the link alone.
 17. Sorting a sorted link changes nothing.
 18. No link has the scheme `javascript`, `vbscript`, `data` or `file`, however I came by it.
+19. Once I've replaced or removed a name's pairs, the query has no stray `?` or `&`.
 
 ## Other rules
 - A base needs a scheme and a host. A host has to be ASCII, so give an international one in

@@ -195,6 +195,11 @@ call may still add a field or a name such as `t[0][n]`, to extend that item.
 `add` writes the style that it's given, even beside another. Adding `["c"]` to `t=a,b` gives
 `t=a,b&t=c`, of which some servers keep only the last.
 
+When `set` or `without` finds at least one pair of its name, it also drops all of the query's
+blanks, as in `a&&b`, and the `?` if no pair is left. So `list?page=2&` without `page` is `list`.
+The other pairs keep their order and spelling. When it finds none, and in every `add`, blanks stay,
+though a `?` or `&` at the very end serves as the separator for a new pair.
+
 Pass a date or a decimal as text, or give a type of your own a `QueryValue` line, as
 tests/records.tests does.
 
@@ -246,6 +251,8 @@ matching, and spec/order.stet has those for sorting.
 - `add` keeps the query's pairs in order, and puts the new ones after them. `set` and `without`
   keep other names' pairs, byte for byte and in order, and leave none of the name's old ones. `set`
   puts the new ones where the name's first was.
+- If `set` or `without` finds a pair of its name, it leaves no blank or bare `?`. Removing a name
+  that isn't in the query leaves the link as it was, unless that name is empty.
 - The new pairs decode to exactly what "Query values" says, in every style and at any depth. So a
   server finds a list's items in order, an indexed item at its index, and a field by its name.
 - After `set` or `add`, the only pairs under an indexed item's key are that item's own, at any
@@ -314,8 +321,7 @@ No call panics by reading past the end of a text or a list.
 - That this package's own reads return a record's fields, and texts that were given to `add`.
 - Which characters a query or a fragment leaves unencoded, apart from those that would change what
   it decodes to.
-- That `set`, `add` and `without` leave no stray `?` or `&`. Removing a name does leave one if the
-  query had a blank, as `?a=1&` has (a bug, in REVIEWS.md).
+- That `add`, and `set` of a new name, keep the query's blanks and make no new one.
 - Turning floats, arrays and Maps into values. Optionals and lists are proved only for `Text?` and
   `List<Value>`, though other kinds of them run the same code.
 - Which of two equally short relative links is chosen.

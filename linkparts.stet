@@ -123,7 +123,8 @@ pub fn Link.trailing_slash(take self) -> Link {
 }
 
 // Gives a name its value in the query, in the place of any that it had, or else at the end. An
-// absent value, such as none or a record whose fields are all none, removes the name.
+// absent value, such as none or a record whose fields are all none, removes the name. If the name
+// had a pair, the query's blanks are dropped as `without` does it.
 pub fn Link.set(take self, name: Str, value: any QueryValue, style: ListStyle = :repeat) -> Link
     fails Problem {
   @query.replace(name, new_pairs([], name, value.query_value(), style))
@@ -159,7 +160,8 @@ fn new_pairs(earlier: [Text], name: Str, value: Value, style: ListStyle) -> List
   written
 }
 
-// Removes all of a name's values from the query, including parts such as `name[0]`.
+// Removes all of a name's values from the query, including parts such as `name[0]`. If it had
+// any, the query's blanks, as in `a&&b`, are dropped too, and so is the `?` if no pair is left.
 pub fn Link.without(take self, name: Str) -> Link {
   @query.replace(name, [])
   self

@@ -53,6 +53,7 @@ pub fn Query.add(edit self, take added: List<Text>) {
 }
 
 // Removes the pairs that belong to the name, and puts the new ones where the first of those was.
+// If there were any, it also drops the blanks.
 pub fn Query.replace(edit self, name: Str, take added: List<Text>) {
   proved require are_pairs(added)
   proved require every pair in added { pair.size > 0 and is_for(pair, name) }
@@ -81,6 +82,14 @@ pub fn Query.replace(edit self, name: Str, take added: List<Text>) {
     == without_blanks(@pairs) + added + without_blanks(later)
   @pairs.append(added)
   @pairs.append(later)
+  @drop_blanks()
+}
+
+fn Query.drop_blanks(edit self) {
+  claim @pairs == without_blanks(old @pairs)
+  claim without_blanks(@pairs) == @pairs and not @pairs.has("")
+
+  @pairs.retain(pair => not pair.is_empty())
 }
 
 fn without_name(pairs: [Text], name: Str) -> List<Text> {
