@@ -67,14 +67,12 @@ pub fn Query.replace(edit self, name: Str, take added: List<Text>) {
   prove without_blanks(added) == added
   first = @pairs.find_where(pair => belongs_to(pair, name)) else {
     proof sifting.sifts_apart(without_blanks(@pairs), added, [], name)
-    prove other_pairs(without_blanks(@pairs), name) == without_blanks(@pairs)
     return @add(added)
   }
 
   proof if name != "" { sifting.blanks_move_no_place(@pairs, first, name) }
   proof sifting.sifts_in_any_order(@pairs[first..], name)
   later = without_name(@pairs.split_off(first), name)
-  prove later == other_pairs((old @pairs)[first..], name)
   prove other_pairs(old @pairs, name) == @pairs + later
   proof sifting.sifts_in_any_order(old @pairs, name)
   proof sifting.sifts_apart(without_blanks(@pairs), added, without_blanks(later), name)

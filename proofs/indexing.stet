@@ -82,6 +82,7 @@ proof fn parts_write_all(key: [u8], value: Value, sought: [u8]) {
         parts_write_all(inner_key(key, field.name), field.value, sought)
       }
 
+      // A field's name has no bracket, so it's accounted for just as an index is.
       part_writes_all(key, field.name, field.value, sought)
     }
 
@@ -215,10 +216,6 @@ proof fn counted_once(parts: [Part]) {
   distinct_if_counted_once(item_keys)
   prove every part in parts {
     if part.is_item { item_keys.has(part.key) }
-  }
-
-  prove every key in item_keys {
-    any part in parts { part.is_item and part.key == key }
   }
 
   prove every key in item_keys {

@@ -170,8 +170,6 @@ pub proof fn free_item_is_found(
     == params_for(own_key, items[at], :indexed, [])
 
   item_is_a_part(key, items, items.size, at)
-  item_is_found(key, items, items.size, at)
-  prove params_of(earlier + added) == params_of(earlier) + params_of(added)
 }
 
 pub proof fn parts_are_inside(key: [u8], value: Value) {

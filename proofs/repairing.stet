@@ -154,10 +154,7 @@ pub proof fn makes_no_refused_scheme(address: [u8], scheme: [u8]) {
   require url.repair_spec(address, false, false).starts_with(scheme + ":")
   claim if is_refused_scheme(scheme) { has_refused_scheme(address) }
 
-  if is_refused_scheme(scheme) {
-    prove every c in scheme { c.is_letter() }
-    writes_only_escapes(address, scheme + ":", false, false)
-  }
+  if is_refused_scheme(scheme) { writes_only_escapes(address, scheme + ":", false, false) }
 }
 
 proof fn writes_only_escapes(text: [u8], start: [u8], asks: Bool, hash: Bool) {
