@@ -1,10 +1,7 @@
 # Notes
 
 ## Open questions
-- Should sorting ever reorder the pairs of one key? It was asked to compare "the key first", but
-  going on to the value would break rule 4 and give two different lists one cache key. So today it
-  compares only keys, and `t=b&t=a` and `t=a&t=b` stay different. So do `t=a&%74=a` and `%74=a&t=a`,
-  which count as two spellings of one list.
+None.
 
 ## Rules that must always hold
 1. A segment that I supply stays one segment. It never climbs the path or changes the host.
@@ -55,12 +52,14 @@
 - A `..` is a whole part of a segment if it has an end, `/`, `\` or `;` on each side. A
   filled segment is judged as a whole, so `../x` is refused in `{a}`, but not in `v{a}`.
 - `../x` is refused as a segment, since a proxy that decodes a path before it routes would climb.
-  `..?x`, `..#x`, `/` and `./` are accepted and encoded.
+  `..?x`, `..#x`, `/`, `./`, `;x` and `.;x` are accepted and encoded.
+- A file name that isn't UTF-8 is accepted as a segment, with Stet's stand-in for each bad byte.
 - A template's own text keeps `!$&'()*+,;=:@` unencoded.
 - A slot's name has ASCII letters, digits, `_`, `-` and `.`, and doesn't begin with a dot. A slot
   can't be empty or filled twice. A template can't have `?`, `#`, `%`, or an empty or dot segment.
 - A float is written as it prints, as in `3`, `1e+21`, `NaN` and `Infinity`.
 - A query name can't be empty, even in a read. A field's name can't be empty or have a bracket.
+- `without` is never refused, so `without("")` removes blanks, and pairs such as `=x` and `[0]=1`.
 - `set` and `without` also remove a name's items and fields, such as `page[size]` for `page`. They
   compare keys after decoding, with `+` as a space.
 - An empty list is a bare name, as in `?tags`, which some servers read as one empty item.
@@ -73,6 +72,8 @@
 - An absent item of an indexed list leaves a gap in the indexes, so one at the end leaves no trace.
   It uses no index, and nor does an item that holds only absent values. An empty item does use one.
 - A bad name, or a list that needs `:indexed`, is refused even if the value would write nothing.
+- Sorting compares only keys, so it never reorders the pairs of one key, even two that spell it
+  differently, as in `t=a&%74=a`. It does reorder a name's fields, such as `s[name]` and `s[age]`.
 - A reference is trimmed, and then judged under the scheme that it leads to. So from an `app:` page,
   a backslash is encoded and `//web.1/` is followed, though from an `https:` page both are refused.
 - A reference whose first segment has a colon is read as having a scheme, so `1:2` is refused.
@@ -85,6 +86,7 @@
 - One name twice in a segment, as in `{a}-{a}`, counts as two open slots.
 - A slot's value that isn't UTF-8 is no match, and not a refusal.
 - An empty template matches only the base's own path, with its trailing slash if it has one.
+- A link that's printed or logged shows its whole text, with any password or token.
 - A `Problem` repeats no address, reference or value. It does name a slot or a key that the caller
   gave, and that includes a Map's, but never a key that it found in a link. It names a refused
   scheme, in lowercase.

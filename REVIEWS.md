@@ -105,3 +105,9 @@ The last review checked calls against a model, so I looked at the package in use
 7. **Should "Large inputs" mention a `catch`?** It suggests a plain `add` for many values, and a
    million take 0.2 s. But `link = link.add("id", i) catch _ { continue }` copies the link each
    time, so 40,000 took 12 s. The compiler does warn of the copy.
+
+## Since those reviews
+
+The ticket "Five faults, from endless paging to a stray ?" mended both bugs. It also answered the
+first review's question 8, by refusing script schemes, and the second's questions 1 and 2, by
+README.md's examples. The owner settled the other questions as the package behaves.
