@@ -255,8 +255,9 @@ matching, and spec/order.stet has those for sorting.
   that isn't in the query leaves the link as it was, unless that name is empty.
 - The new pairs decode to exactly what "Query values" says, in every style and at any depth. So a
   server finds a list's items in order, an indexed item at its index, and a field by its name.
-- After `set` or `add`, the only pairs under an indexed item's key are that item's own, at any
-  depth. It shares its index with no other part of the value, and with no pair that was there.
+- When `set` or `add` writes an indexed item, at any depth, the only pairs under the item's key are
+  its own. It shares its index with no other part of the value, and with no pair that was already
+  there. A later call can still put a field or a name such as `t[0]` under that key.
 - Adding an empty list or record to a name that's in the query leaves the link as it was.
 - An absent value writes nothing, and that includes one that holds only absent values: `add` leaves
   the link as it was, and `set` does what `without` does. Any other value, even an empty one, leaves

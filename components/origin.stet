@@ -36,8 +36,8 @@ table default_port(scheme: Str) -> u16? {
 
 // Fails if the address begins with a scheme that no link may have, whatever comes after it.
 //
-// In a page, the first three can run a script. Browsers give drive letters and hosts their own
-// rules in a file: URL, so a relative link there could miss its target.
+// In a page, a javascript:, vbscript: or data: URL can run a script. Browsers give drive letters
+// and hosts their own rules in a file: URL, so a relative link there could miss its target.
 pub fn check_scheme(address: Str) fails Problem {
   claim fails == has_refused_scheme(address)
 
