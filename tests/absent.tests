@@ -1,11 +1,7 @@
 // A record or an indexed list that holds only absent values is absent too, and not empty.
 import linkparts { Link, ListStyle, Record, Value }
 import url
-
-fn at(rest: Str) -> Link { Link.parse("https://h/{rest}") }
-
-// Decodes the link, so that its brackets are easy to read.
-fn decoded(link: Link) -> Text? { link.text().percent_decode() }
+import ./helpers { at, decoded, params_in }
 
 const nothing: Text? = none
 
@@ -72,5 +68,5 @@ fn supplied(value: Value) -> Int {
 
 test "a server finds one pair for each thing that was supplied, and no others" (value: Value) {
   link = at("").set("v", value, :indexed) catch _ { return }
-  expect url.parse_query(link.text().cut('?').1 else "").size == supplied(value)
+  expect params_in(link).size == supplied(value)
 }

@@ -1,5 +1,6 @@
 // Makes a cache key, as README.md shows it.
 import linkparts { Link }
+import ./helpers { at }
 
 // A fragment is never sent to the server, so it's no part of the key.
 fn cache_key(link: Link) -> Text { link.without_fragment().sort_query().text() }
@@ -12,7 +13,7 @@ test "a page has one cache key, however its link was made" {
 }
 
 test "two spellings of a pair give two cache keys, and so do two orders of a list" {
-  page = Link.parse("https://h/")
+  page = at("")
   expect cache_key(page.follow("?q=a+b")) != cache_key(page.follow("?q=a%20b"))
   expect cache_key(page.follow("?sort=name&sort=age"))
     != cache_key(page.follow("?sort=age&sort=name"))

@@ -2,11 +2,7 @@
 // one more item, so `add` leaves it out there.
 import linkparts { Link, ListStyle, Record, Value }
 import url
-
-fn at(rest: Str) -> Link { Link.parse("https://h/{rest}") }
-
-// Decodes the link, so that its brackets are easy to read.
-fn decoded(link: Link) -> Text? { link.text().percent_decode() }
+import ./helpers { at, decoded, params_in }
 
 const no_tags: List<Text> = []
 
@@ -82,8 +78,6 @@ fn Supplied.value_for(edit self, key: Str, shape: Shape) -> Value {
     }
   }
 }
-
-fn params_in(link: Link) -> List<url.Param> { url.parse_query(link.text().cut('?').1 else "") }
 
 fn has_pair_under(link: Link, key: Str) -> Bool {
   params_in(link).any(param => param.name == key or param.name.starts_with("{key}["))

@@ -1,7 +1,6 @@
 // Tries every ASCII character in every component, against the lists in NOTES.md.
 import linkparts { Link, Template }
-
-fn root() -> Link { Link.parse("https://h/") }
+import ./helpers { at }
 
 fn spelling(c: u8, also_kept: Str) -> Text {
   if c is 'a'..='z' | 'A'..='Z' | '0'..='9' | '-' | '.' | '_' | '~' or also_kept.has(c) {
@@ -14,9 +13,9 @@ fn spelling(c: u8, also_kept: Str) -> Text {
 test "a segment and a slot's value keep only unreserved characters" {
   for c in u8(0)..128 {
     (plain, expected) = ("x{Char(c)}", "https://h/x" + spelling(c, ""))
-    expect root().segment(plain).text() == expected
-    expect root().segments([plain]).text() == expected
-    expect root().append(Template.parse(`{a}`).fill("a", plain)).text() == expected
+    expect at("").segment(plain).text() == expected
+    expect at("").segments([plain]).text() == expected
+    expect at("").append(Template.parse(`{a}`).fill("a", plain)).text() == expected
   }
 }
 
@@ -25,7 +24,7 @@ test "a template's own text keeps all that a segment can hold" {
     if c is '{' | '}' | '?' | '#' | '%' {
       expect Template.parse("x{Char(c)}") fails :malformed_template
     } else {
-      expect root().append(Template.parse("x{Char(c)}")).text()
+      expect at("").append(Template.parse("x{Char(c)}")).text()
         == "https://h/x" + spelling(c, "/!$&'()*+,;=:@")
     }
   }
@@ -34,12 +33,12 @@ test "a template's own text keeps all that a segment can hold" {
 test "a query's names and values keep only what no server splits at" {
   for c in u8(0)..128 {
     written = spelling(c, "/?:@")
-    expect root().set("{Char(c)}", "{Char(c)}").text() == "https://h/?{written}={written}"
+    expect at("").set("{Char(c)}", "{Char(c)}").text() == "https://h/?{written}={written}"
   }
 }
 
 test "a fragment keeps all that it can hold but an apostrophe" {
   for c in u8(0)..128 {
-    expect root().fragment(Char(c)).text() == "https://h/#" + spelling(c, "/?:@!$&()*+,;=")
+    expect at("").fragment(Char(c)).text() == "https://h/#" + spelling(c, "/?:@!$&()*+,;=")
   }
 }

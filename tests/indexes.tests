@@ -1,8 +1,7 @@
 // A server keeps one item for each index, so the :indexed style mustn't use an index twice.
 import linkparts { Link, ListStyle, QueryValue, Record, Value }
 import url
-
-fn at(rest: Str) -> Link { Link.parse("https://h/{rest}") }
+import ./helpers { at, decoded, params_in }
 
 test "a second indexed list can't take the first one's indexes" {
   link = at("").add("sort", [Record().field("by", "date")], :indexed)
@@ -14,15 +13,15 @@ test "nor can a field that's given twice" {
     .set("f", Record().field("t", ["a"]).field("t", ["b"]), :indexed) fails :index_in_use("f[t][0]")
 }
 
-// Sets or adds the value under `f`, and decodes the link so that its brackets are easy to read.
-fn written(value: any QueryValue) -> Text? {
+// Tries both `set` and `add` with the value under `f`, and returns the decoded link.
+fn set_or_added(value: any QueryValue) -> Text? {
   link = if each(false, true) {
     at("").add("f", value, :indexed)
   } else {
     at("").set("f", value, :indexed)
   }
 
-  link.text().percent_decode()
+  decoded(link)
 }
 
 fn twice(first: any QueryValue, second: any QueryValue) -> Record {
@@ -32,27 +31,26 @@ fn twice(first: any QueryValue, second: any QueryValue) -> Record {
 test "nor can an item share its index with a field of the same value, in either order" {
   field = each(Value.text("a"), Value.record(Record().field("id", "a")), Value.list([]), Value.flag)
   numbered = Map.of_pairs([(0, field)])
-  expect written(twice(numbered, ["b"])) fails :index_in_use("f[t][0]")
-  expect written(twice(["b"], numbered)) fails :index_in_use("f[t][0]")
-  expect written([twice(numbered, ["b"])]) fails :index_in_use("f[0][t][0]")
+  expect set_or_added(twice(numbered, ["b"])) fails :index_in_use("f[t][0]")
+  expect set_or_added(twice(["b"], numbered)) fails :index_in_use("f[t][0]")
+  expect set_or_added([twice(numbered, ["b"])]) fails :index_in_use("f[0][t][0]")
 }
 
 test "a field may be named like an index that no item uses" {
   zero = Map.of_pairs([(0, "a")])
-  expect written(twice(Map.of_pairs([(1, "a")]), ["b"])) == "https://h/?f[t][1]=a&f[t][0]=b"
-  expect written(twice(Map.of_pairs([(0, Value.absent)]), ["b"])) == "https://h/?f[t][0]=b"
-  expect written(twice(zero, [none, some("b")])) == "https://h/?f[t][0]=a&f[t][1]=b"
-  expect written([zero]) == "https://h/?f[0][0]=a"
-  expect written(twice(zero, zero)) == "https://h/?f[t][0]=a&f[t][0]=a"
+  expect set_or_added(twice(Map.of_pairs([(1, "a")]), ["b"])) == "https://h/?f[t][1]=a&f[t][0]=b"
+  expect set_or_added(twice(Map.of_pairs([(0, Value.absent)]), ["b"])) == "https://h/?f[t][0]=b"
+  expect set_or_added(twice(zero, [none, some("b")])) == "https://h/?f[t][0]=a&f[t][1]=b"
+  expect set_or_added([zero]) == "https://h/?f[0][0]=a"
+  expect set_or_added(twice(zero, zero)) == "https://h/?f[t][0]=a&f[t][0]=a"
 }
 
 test "a later call may extend an item" {
   link = at("?t[0][id]=7")
   style = each(ListStyle.all)
   extended = "https://h/?t[0][id]=7&t[0][n]=x"
-  expect link.add("t[0][n]", "x", style).text().percent_decode() == extended
-  expect link.add("t", Map.of_pairs([(0, Record().field("n", "x"))]), style).text().percent_decode()
-    == extended
+  expect decoded(link.add("t[0][n]", "x", style)) == extended
+  expect decoded(link.add("t", Map.of_pairs([(0, Record().field("n", "x"))]), style)) == extended
 }
 
 test "a base's indexes are in use too, however they're spelled" {
@@ -68,7 +66,7 @@ test "a name can still be repeated, and gain indexes that are free" {
     .add("f", Record().field("x", [3]), :indexed)
     .add("f", Record().field("y", [4]).field("z", 5).field("z", 6), :indexed)
 
-  expect link.text().percent_decode()
+  expect decoded(link)
     == "https://h/?t[0]=a&t[10]=b&tt[1]=c&t[1]=2&f[x][0]=3&f[y][0]=4&f[z]=5&f[z]=6"
 
   expect at("").add("t", [1]).add("t", [2]) == at("?t=1&t=2")
@@ -101,7 +99,7 @@ fn labeled(shape: Shape, ids: Str, edit last_id: Int) -> Value {
 
 fn expect_one_item_at_each_index(link: Link) {
   var id_at = Map<Text, Text>()
-  for param in url.parse_query(link.text().cut('?').1 else "") {
+  for param in params_in(link) {
     var place = "", ids = param.value.words()
     for step in param.name.split('[') {
       place.add(step)
@@ -172,7 +170,7 @@ test "a value is refused just if an item's key would have a pair that isn't the 
     .filter(((key, own)) => layout.pairs.count(pair => pair.starts_with(key)) > own)
     .map(item => item.0)
 
-  text = written(value) catch :index_in_use(key) {
+  text = set_or_added(value) catch :index_in_use(key) {
     expect shared_keys.has(key)
     return
   }

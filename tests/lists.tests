@@ -1,7 +1,6 @@
 import linkparts { Link, ListStyle, Value }
 import url
-
-fn at(rest: Str) -> Link { Link.parse("https://h/{rest}") }
+import ./helpers { at, decoded, params_in }
 
 test "each style writes a list in its own way" {
   tags = ["b", "", "a&"]
@@ -36,13 +35,13 @@ test "add writes its own style, even beside another" {
 test "an item that would be read as two is refused" {
   (style, item) = each((ListStyle.comma, "a,b"), (ListStyle.space, "a b"), (ListStyle.pipe, "a|b"))
   expect at("").set("t", ["x", item], style) fails :item_has_separator("t")
-  expect at("").set("t", [item]).text().percent_decode() == "https://h/?t={item}"
+  expect decoded(at("").set("t", [item])) == "https://h/?t={item}"
 }
 
 test "only the indexed style writes nested and missing items" {
   nested: List<List<Int>> = [[1, 2], [], [3]]
   gaps = ["1".to_int(), none, "3".to_int()]
-  expect at("").set("m", nested, :indexed).text().percent_decode()
+  expect decoded(at("").set("m", nested, :indexed))
     == "https://h/?m[0][0]=1&m[0][1]=2&m[1]&m[2][0]=3"
 
   expect at("").set("g", gaps, :indexed) == at("?g%5B0%5D=1&g%5B2%5D=3")
@@ -67,7 +66,7 @@ test "a server reads back the same items in the same order" (items: List<Text>, 
     return
   }
 
-  params = url.parse_query(at("").add("t", items, style).text().cut('?').1 else "")
+  params = params_in(at("").add("t", items, style))
   if separator(style) is some(mark) {
     expect params.size == 1 and params[0].value.split_text(mark).map(item => Text(item)) == items
   } else {

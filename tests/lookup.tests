@@ -1,38 +1,37 @@
 import linkparts { Link, ListStyle, Record, Value }
+import ./helpers { at }
 
-fn at(query: Str) -> Link { Link.parse("https://h/?{query}") }
-
-const mixed = "page%5Bsize%5D=5&a=1&%61=2&f&e="
+const mixed = "?page%5Bsize%5D=5&a=1&%61=2&f&e="
 
 test "one value is a text, a bare name or absent" {
   expect at(mixed).read_value("page[size]") == :text("5")
   expect at(mixed).read_value("f") == :flag
   expect at(mixed).read_value("e") == :text("")
   expect at(mixed).read_value("pag") == :absent
-  expect at("a+b=c+d%2B&a%2Bb=e").read_value("a b") == :text("c d+")
+  expect at("?a+b=c+d%2B&a%2Bb=e").read_value("a b") == :text("c d+")
 }
 
 test "one value is refused if the name has any other pair" {
   name = each("page", "a")
   expect at(mixed).read_value(name) fails :not_one_value(name)
-  expect at(each("t=a&t=a", "t&t", "t&t=a", "t=a&t[0]=b", "t[]=a", "t["))
+  expect at("?" + each("t=a&t=a", "t&t", "t&t=a", "t=a&t[0]=b", "t[]=a", "t["))
     .read_value("t") fails :not_one_value("t")
 }
 
 test "only a name's own pairs have to be UTF-8" {
-  link = Link.parse("https://h/a?x=%FF&y=1&%FF")
+  link = at("a?x=%FF&y=1&%FF")
   expect link.read_value("x") fails :not_utf8
   expect link.read_value("y") == :text("1")
 }
 
 test "an empty name can't be read, as it can't be set" {
-  expect at("=a").read_value("") fails :empty_name
+  expect at("?=a").read_value("") fails :empty_name
 }
 
 test "a text that's set is read back, and so is a field" (query: Text, name: Text, text: Text) {
   if name.is_empty() { return }
 
-  link = at(query) catch _ { return }
+  link = at("?{query}") catch _ { return }
   expect link.set(name, text).read_value(name) == :text(text)
   expect link.set(name, Value.flag).read_value(name) == :flag
   expect link.without(name).read_value(name) == :absent
@@ -43,33 +42,33 @@ test "a text that's set is read back, and so is a field" (query: Text, name: Tex
 test "a list has its name's texts in order, and a bare name adds none" {
   expect at(mixed).read_list("a") == ["1", "2"]
   expect at(mixed).read_list("e") == [""]
-  expect at("t&t[]=a&x&t%5b%5d=b").read_list("t", :brackets) == ["a", "b"]
-  expect at("t[1]=a&t&t").read_list("t", :indexed) == ["a"]
+  expect at("?t&t[]=a&x&t%5b%5d=b").read_list("t", :brackets) == ["a", "b"]
+  expect at("?t[1]=a&t&t").read_list("t", :indexed) == ["a"]
 
   style = each(ListStyle.all)
   expect at(mixed).read_list("f", style) == []
   expect at(mixed).read_list("pag", style) is none
-  expect at("=a").read_list("", style) fails :empty_name
+  expect at("?=a").read_list("", style) fails :empty_name
 }
 
 test "each of a name's values is split after it's decoded" {
-  expect at("t=a,b%2Cc&x=1&t=d").read_list("t", :comma) == ["a", "b", "c", "d"]
-  expect at("t=a+b%2Bc").read_list("t", :space) == ["a", "b+c"]
-  expect at("t=a|b,c%7c&t&t=").read_list("t", :pipe) == ["a", "b,c", "", ""]
-  expect at("t=a,b+c%252C").read_list("t") == ["a,b c%2C"]
+  expect at("?t=a,b%2Cc&x=1&t=d").read_list("t", :comma) == ["a", "b", "c", "d"]
+  expect at("?t=a+b%2Bc").read_list("t", :space) == ["a", "b+c"]
+  expect at("?t=a|b,c%7c&t&t=").read_list("t", :pipe) == ["a", "b,c", "", ""]
+  expect at("?t=a,b+c%252C").read_list("t") == ["a,b c%2C"]
 }
 
 test "indexed items are in numerical order, however large their indexes" {
-  expect at("t[10]=c&t[9]=b&t[0]=a&t[99999999999999999999]=d").read_list("t", :indexed)
+  expect at("?t[10]=c&t[9]=b&t[0]=a&t[99999999999999999999]=d").read_list("t", :indexed)
     == ["a", "b", "c", "d"]
 
   huge = "1" + "0".repeat(400)
-  expect at("f[t][{huge}1]=b&f[u]=x&f[t][{huge}0]=a").read_list("f[t]", :indexed) == ["a", "b"]
+  expect at("?f[t][{huge}1]=b&f[u]=x&f[t][{huge}0]=a").read_list("f[t]", :indexed) == ["a", "b"]
 }
 
 test "an index can't be repeated" {
   query = each("t[0]=a&t[0]=b", "t[7]=a&t[1]=b&t%5B%37]=a")
-  expect at(query).read_list("t", :indexed) fails :repeated_index("t")
+  expect at("?{query}").read_list("t", :indexed) fails :repeated_index("t")
 }
 
 test "a pair that doesn't fit the style is refused, even beside one that does" {
@@ -87,18 +86,18 @@ test "a pair that doesn't fit the style is refused, even beside one that does" {
     if pair == fitting { continue }
 
     for query in [Text(pair), "{fitting}&{pair}", "{pair}&{fitting}"] {
-      expect at(query).read_list("t", style) fails :not_in_style("t")
+      expect at("?{query}").read_list("t", style) fails :not_in_style("t")
     }
   }
 }
 
 test "an item that isn't UTF-8 is refused" {
-  expect at("t=a,%FF").read_list("t", :comma) fails :not_utf8
-  expect at("t[0]=%FF").read_list("t", :indexed) fails :not_utf8
+  expect at("?t=a,%FF").read_list("t", :comma) fails :not_utf8
+  expect at("?t[0]=%FF").read_list("t", :indexed) fails :not_utf8
 }
 
 test "indexed items are read as a sort of their numbers gives them" (indexes: List<u64>) {
-  link = at("t" + indexes.map(index => "&t[{index}]={index}").join(""))
+  link = at("?t" + indexes.map(index => "&t[{index}]={index}").join(""))
   if Set.of(indexes).size < indexes.size {
     expect link.read_list("t", :indexed) fails :repeated_index("t")
   } else {
@@ -112,11 +111,11 @@ test "a list that's set is read back in its style" (
   texts: List<Text>,
   style: ListStyle,
 ) {
-  link = at(query).set(name, texts, style) catch _ { return }
+  link = at("?{query}").set(name, texts, style) catch _ { return }
   expect link.read_list(name, style) == texts
 }
 
 test "a long list is read back in every style" {
   (texts, style) = (List.filled_by(1100, index => "{index}"), each(ListStyle.all))
-  expect at("").set("t", texts, style).read_list("t", style) == texts
+  expect at("?").set("t", texts, style).read_list("t", style) == texts
 }

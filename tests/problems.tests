@@ -1,11 +1,5 @@
 import linkparts { Link, Record, Template }
-
-fn api() -> Link { Link.parse("https://h/") }
-
-fn refusal<T, E: Shown>(call: fn() -> T fails E) -> Text {
-  _ = call() catch problem { return "{problem}" }
-  panic("it wasn't refused")
-}
+import ./helpers { at, refusal }
 
 // Programs log these, and an address or a value may be a secret.
 test "a problem says what's wrong, and repeats no address or value" {
@@ -14,8 +8,8 @@ test "a problem says what's wrong, and repeats no address or value" {
   expect refusal(() => Link.parse("/secret"))
     == "the address must begin with a scheme and a host, as https://example.com does"
 
-  expect refusal(() => api().segment("")) == "a path segment can't be empty"
-  expect refusal(() => api().segment("../secret"))
+  expect refusal(() => at("").segment("")) == "a path segment can't be empty"
+  expect refusal(() => at("").segment("../secret"))
     == "a path segment can't be . or have .. as a whole part"
 
   expect refusal(() => Template.parse("a?secret"))
@@ -23,27 +17,27 @@ test "a problem says what's wrong, and repeats no address or value" {
 
   expect refusal(() => route.fill("id", "secret")) == "the template has no open slot called id"
   expect refusal(() => route.fill("user", "")) == "the slot user can't be empty"
-  expect refusal(() => api().append(route)) == "the slot user hasn't been filled"
-  expect refusal(() => api().set("", "secret")) == "a query value needs a name"
-  expect refusal(() => api().set("f", Record().field("[secret", "secret")))
+  expect refusal(() => at("").append(route)) == "the slot user hasn't been filled"
+  expect refusal(() => at("").set("", "secret")) == "a query value needs a name"
+  expect refusal(() => at("").set("f", Record().field("[secret", "secret")))
     == "a field of f has a name that's empty or has a bracket"
 
-  expect refusal(() => api().set("t", [["secret"]]))
+  expect refusal(() => at("").set("t", [["secret"]]))
     == "the list t has a nested or missing item, which only the indexed style can write"
 
-  expect refusal(() => api().set("t", ["secret,"], :comma))
+  expect refusal(() => at("").set("t", ["secret,"], :comma))
     == "an item of the list t contains its style's separator"
 
-  expect refusal(() => api().add("t", ["secret"], :indexed).add("t", ["secret"], :indexed))
+  expect refusal(() => at("").add("t", ["secret"], :indexed).add("t", ["secret"], :indexed))
     == "two items would both be t[0], so put them in one list"
 }
 
 test "a refused reference isn't repeated" {
-  expect refusal(() => api().follow("///secret")) == "the address isn't a valid URL"
-  expect refusal(() => api().follow("mailto:secret"))
+  expect refusal(() => at("").follow("///secret")) == "the address isn't a valid URL"
+  expect refusal(() => at("").follow("mailto:secret"))
     == "the address must begin with a scheme and a host, as https://example.com does"
 
-  expect refusal(() => api().follow_inside("//secret", api()))
+  expect refusal(() => at("").follow_inside("//secret", at("")))
     == "the reference leads outside the base"
 }
 

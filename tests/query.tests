@@ -1,7 +1,6 @@
 import linkparts { Link, Value }
 import url
-
-fn at(rest: Str) -> Link { Link.parse("https://h/{rest}") }
+import ./helpers { at, params_in }
 
 test "a value may be text, a number or a Bool" {
   link = at("").set("q", "tea").set("page", 2).set("all", true).set("near", -1.5).set("id", u64(9))
@@ -138,9 +137,8 @@ test "a query behaves like a plain list of names and values" (steps: List<Step>)
       }
     }
 
-    text = link.text()
-    expect url.parse_query(text.cut('?').1 else "") == model
-    expect text.has('?') != model.is_empty()
+    expect params_in(link) == model
+    expect link.text().has('?') != model.is_empty()
   }
 }
 

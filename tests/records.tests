@@ -1,21 +1,17 @@
 import linkparts { Link, ListStyle, QueryValue, Record, Value }
-
-fn at(rest: Str) -> Link { Link.parse("https://h/{rest}") }
-
-// Decodes the query, so that its brackets are easy to read.
-fn query_of(link: Link) -> Text? { (link.text().cut('?').1 else "").percent_decode() }
+import ./helpers { at, decoded }
 
 test "records nest, and their lists take the style of the call" {
   owner = Record().field("name", "Ann").field("id", 7)
   filter = Record().field("owner", owner).field("tags", ["a", "b"])
-  expect query_of(at("").set("f", filter, :comma))
-    == "f[owner][name]=Ann&f[owner][id]=7&f[tags]=a,b"
+  expect decoded(at("").set("f", filter, :comma))
+    == "https://h/?f[owner][name]=Ann&f[owner][id]=7&f[tags]=a,b"
   expect at("").set("f", Record().field("a&b", "c=d")) == at("?f%5Ba%26b%5D=c%3Dd")
 }
 
 test "a list keeps the call's style at any depth" {
   row = Record().field("tags", ["a", "b"])
-  expect query_of(at("").set("r", [row], :indexed)) == "r[0][tags][0]=a&r[0][tags][1]=b"
+  expect decoded(at("").set("r", [row], :indexed)) == "https://h/?r[0][tags][0]=a&r[0][tags][1]=b"
 
   (style, query) = each(
     (ListStyle.repeat, "f[in][tags]=a&f[in][tags]=b"),
@@ -26,8 +22,8 @@ test "a list keeps the call's style at any depth" {
     (ListStyle.pipe, "f[in][tags]=a|b"),
   )
 
-  expect query_of(at("").set("f", Record().field("in", row), style)) == query
-  expect query_of(at("").add("f", Record().field("in", row), style)) == query
+  expect decoded(at("").set("f", Record().field("in", row), style)) == "https://h/?{query}"
+  expect decoded(at("").add("f", Record().field("in", row), style)) == "https://h/?{query}"
 }
 
 test "a refusal names the key of the part that's at fault" {
@@ -39,16 +35,17 @@ test "a refusal names the key of the part that's at fault" {
 
 test "empty and absent fields stay apart, and so do empty and absent records" {
   fields = Record().field("a", "").field("b", Value.absent).field("c", Record())
-  expect query_of(at("").set("f", fields)) == "f[a]=&f[c]"
+  expect decoded(at("").set("f", fields)) == "https://h/?f[a]=&f[c]"
   expect at("").set("f", Record()) == at("?f")
   expect at("").set("f", Record().field("a", Value.absent)) == at("")
 }
 
 test "set replaces a whole record, or one field of it" {
   link = at("?page[size]=5&pages=1&page[sizes]=2&page[at][x]=3")
-  expect query_of(link.set("page", Record().field("n", 2))) == "page[n]=2&pages=1"
-  expect query_of(link.set("page[size]", 9)) == "page[size]=9&pages=1&page[sizes]=2&page[at][x]=3"
-  expect query_of(link.without("page[at]")) == "page[size]=5&pages=1&page[sizes]=2"
+  expect decoded(link.set("page", Record().field("n", 2))) == "https://h/?page[n]=2&pages=1"
+  expect decoded(link.set("page[size]", 9))
+    == "https://h/?page[size]=9&pages=1&page[sizes]=2&page[at][x]=3"
+  expect decoded(link.without("page[at]")) == "https://h/?page[size]=5&pages=1&page[sizes]=2"
 }
 
 test "a field's name can't reach another field" {
@@ -58,7 +55,7 @@ test "a field's name can't reach another field" {
 
 test "a Map is a record in its own order" {
   counts = Map.of_pairs([(2027, 1), (1999, 2)])
-  expect query_of(at("").set("years", counts)) == "years[2027]=1&years[1999]=2"
+  expect decoded(at("").set("years", counts)) == "https://h/?years[2027]=1&years[1999]=2"
 }
 
 data Range { from: Int, to: Int? = none }
@@ -69,7 +66,8 @@ Range is QueryValue {
 
 test "a program's own type can go in a query, and in an indexed list" {
   ranges = [Range { from: 1, to: 2 }, Range { from: 5 }]
-  expect query_of(at("").set("r", ranges, :indexed)) == "r[0][from]=1&r[0][to]=2&r[1][from]=5"
+  expect decoded(at("").set("r", ranges, :indexed))
+    == "https://h/?r[0][from]=1&r[0][to]=2&r[1][from]=5"
   expect at("").set("r", ranges, :brackets) fails :needs_indexed_style("r")
 }
 

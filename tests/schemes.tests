@@ -1,12 +1,6 @@
 // A link that a page shows mustn't run a script, so some schemes are refused.
 import linkparts { Link }
-
-fn home() -> Link { Link.parse("https://h/") }
-
-// The link's text, or else the problem's.
-fn outcome<E: Shown>(call: fn() -> Link fails E) -> Text {
-  call().text() catch problem { "{problem}" }
-}
+import ./helpers { at, refusal }
 
 test "a refused scheme has a problem of its own, with or without a host" {
   (address, scheme) = each(
@@ -21,9 +15,9 @@ test "a refused scheme has a problem of its own, with or without a host" {
     (`file:///C:\a`, "file"),
   )
 
-  expect outcome(() => home().follow(address)) == "the scheme {scheme} is refused"
-  expect outcome(() => home().follow_inside(address, home())) == "the scheme {scheme} is refused"
-  expect outcome(() => Link.parse(address)) == "the scheme {scheme} is refused"
+  expect refusal(() => at("").follow(address)) == "the scheme {scheme} is refused"
+  expect refusal(() => at("").follow_inside(address, at(""))) == "the scheme {scheme} is refused"
+  expect refusal(() => Link.parse(address)) == "the scheme {scheme} is refused"
 }
 
 test "that holds in any letter case, and the problem repeats nothing of the rest" (
@@ -37,8 +31,8 @@ test "that holds in any letter case, and the problem repeats nothing of the rest
   }
 
   address.add(each(":", "://h/") + rest)
-  expect outcome(() => Link.parse(address)) == "the scheme {scheme} is refused"
-  expect outcome(() => home().follow(address)) == "the scheme {scheme} is refused"
+  expect refusal(() => Link.parse(address)) == "the scheme {scheme} is refused"
+  expect refusal(() => at("").follow(address)) == "the scheme {scheme} is refused"
 }
 
 test "an address that only looks like one of those isn't refused for its scheme" {
@@ -50,14 +44,14 @@ test "an address that only looks like one of those isn't refused for its scheme"
     ("data", "https://h/data"),
   )
 
-  expect home().follow(reference).text() == reached
+  expect at("").follow(reference).text() == reached
   expect Link.parse(each("mailto:a@b.example", "data")) fails :missing_host
-  expect home().follow("mailto:a@b.example") fails :missing_host
+  expect at("").follow("mailto:a@b.example") fails :missing_host
 }
 
 // A browser would drop these characters, and then find the scheme.
 test "a control character can't hide a scheme" {
   address = each("java\tscript://h/x", "javascript\n://h/x", "\u{1}javascript://h/x")
   expect Link.parse(address) fails :malformed_address
-  expect home().follow(address) fails :malformed_address
+  expect at("").follow(address) fails :malformed_address
 }

@@ -1,6 +1,5 @@
 import linkparts { Link, ListStyle }
-
-fn at(rest: Str) -> Link { Link.parse("https://h/{rest}") }
+import ./helpers { at }
 
 test "sorting changes only the query, and sorting again changes nothing" {
   link = Link.parse("https://u@h:8443/v2/issues/?state=open&page=2&labels=bug#top").sort_query()
@@ -66,34 +65,34 @@ test "a long list is read back after sorting, in every style" {
 }
 
 // Each key's rank in the sorted order is worked out by hand. Two spellings of a key share one.
-table Spelling  | written: Str | rank: Int {
-  empty         | ""           | 0
-  capital       | "B"          | 1
-  plain         | "a"          | 2
-  escaped       | "%61"        | 2
-  plus          | "a+b"        | 3
-  space         | "a%20b"      | 3
-  escaped_plus  | "a%2Bb"      | 4
-  field         | "a[b]"       | 5
-  escaped_field | "a%5bb]"     | 5
-  not_utf8      | "%FE"        | 6
-  highest       | "%FF"        | 7
+table Spelling  | text: Str | rank: Int {
+  empty         | ""        | 0
+  capital       | "B"       | 1
+  plain         | "a"       | 2
+  escaped       | "%61"     | 2
+  plus          | "a+b"     | 3
+  space         | "a%20b"   | 3
+  escaped_plus  | "a%2Bb"   | 4
+  field         | "a[b]"    | 5
+  escaped_field | "a%5bb]"  | 5
+  not_utf8      | "%FE"     | 6
+  highest       | "%FF"     | 7
 }
 
 data Entry { key: Spelling, value: u8? }
 
-fn Entry.written(self) -> Text {
-  if @value is some(value) { "{@key.written}={value}" } else { @key.written }
+fn Entry.text(self) -> Text {
+  if @value is some(value) { "{@key.text}={value}" } else { @key.text }
 }
 
 test "sorting gathers each key's pairs in turn" (entries: List<Entry>) {
   var gathered = List<Text>()
   for rank in 0..=Spelling.highest.rank {
     for entry in entries {
-      if entry.key.rank == rank and entry.written() != "" { gathered.push(entry.written()) }
+      if entry.key.rank == rank and entry.text() != "" { gathered.push(entry.text()) }
     }
   }
 
-  link = at("?" + entries.map(entry => entry.written()).join("&"))
+  link = at("?" + entries.map(entry => entry.text()).join("&"))
   expect link.sort_query() == at(if gathered.is_empty() { "" } else { "?" + gathered.join("&") })
 }
