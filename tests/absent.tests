@@ -1,6 +1,5 @@
 // A record or an indexed list that holds only absent values is absent too, and not empty.
 import linkparts { Link, ListStyle, Record, Value }
-import url
 import ./helpers { at, decoded, params_in }
 
 const nothing: Text? = none

@@ -1,8 +1,8 @@
 // An empty list or record is a bare key. Beside the key's other pairs, a server would read that as
 // one more item, so `add` leaves it out there.
 import linkparts { Link, ListStyle, Record, Value }
-import url
 import ./helpers { at, decoded, params_in }
+import ./shapes { Layout, Shape }
 
 const no_tags: List<Text> = []
 
@@ -50,51 +50,23 @@ test "an empty item still needs a free index" {
 
 // With so few names, and one that begins with the other, keys often meet or nearly do.
 type Name = a | ab
-type Shape = text | flag | absent | list(List<Shape>) | record(List<(Name, Shape)>)
-
-// Where the caller put a flag, and where an empty list or record.
-type Supplied { flags: List<Text> = [], empties: List<Text> = [] }
-
-fn Supplied.value_for(edit self, key: Str, shape: Shape) -> Value {
-  if shape is :flag { @flags.push(key) }
-  if shape is :list([]) | :record([]) { @empties.push(key) }
-
-  match shape {
-    :text => :text("x")
-    :flag => :flag
-    :absent => :absent
-    :list(shapes) => {
-      var items = List<Value>()
-      for index, item in shapes { items.push(@value_for("{key}[{index}]", item)) }
-      :list(items)
-    }
-    :record(fields) => {
-      var record = Record()
-      for (name, field) in fields {
-        record = record.field(name.name, @value_for("{key}[{name.name}]", field))
-      }
-
-      :record(record)
-    }
-  }
-}
 
 fn has_pair_under(link: Link, key: Str) -> Bool {
   params_in(link).any(param => param.name == key or param.name.starts_with("{key}["))
 }
 
 test "at any depth, an empty value leaves a pair under its key, but never adds to one" (
-  calls: List<(Name, Shape, ListStyle)>,
+  calls: List<(Name, Shape<Name>, ListStyle)>,
 ) {
   var link = at("")
   for (name, shape, style) in calls {
-    var supplied = Supplied {}
-    longer = link.add(name.name, supplied.value_for(name.name, shape), style) catch _ { continue }
-    expect supplied.empties.all(key => has_pair_under(longer, key))
+    var layout = Layout {}
+    longer = link.add(name.name, layout.value_for(name.name, shape), style) catch _ { continue }
+    expect layout.empties.all(key => has_pair_under(longer, key))
 
     added = params_in(longer).split_off(params_in(link).size)
     bare_keys = added.filter(param => param.value == "").map(param => param.name)
-    expected = supplied.flags + supplied.empties.filter(key => not has_pair_under(link, key))
+    expected = layout.flags + layout.empties.filter(key => not has_pair_under(link, key))
     expect bare_keys.sorted() == expected.sorted()
     link = longer
   }

@@ -1,7 +1,7 @@
 // A server keeps one item for each index, so the :indexed style mustn't use an index twice.
 import linkparts { Link, ListStyle, QueryValue, Record, Value }
-import url
 import ./helpers { at, decoded, params_in }
+import ./shapes { Layout, Shape }
 
 test "a second indexed list can't take the first one's indexes" {
   link = at("").add("sort", [Record().field("by", "date")], :indexed)
@@ -74,13 +74,13 @@ test "a name can still be repeated, and gain indexes that are free" {
 
 // With so few names, lists often meet.
 type Name = a | b
-type Shape = leaf | absent | list(List<Shape>) | record(List<(Name, Shape)>)
-data Call { is_add: Bool, name: Name, shape: Shape }
+data Call { is_add: Bool, name: Name, shape: Shape<Name> }
 
-// Gives each item of each list an id of its own. A text has the ids of the items that it's inside.
-fn labeled(shape: Shape, ids: Str, edit last_id: Int) -> Value {
+// Gives each item of each list an id of its own. Each leaf becomes a text that has the ids
+// of the items that it's inside.
+fn labeled(shape: Shape<Name>, ids: Str, edit last_id: Int) -> Value {
   match shape {
-    :leaf => :text(ids)
+    :leaf(_) => :text(ids)
     :absent => :absent
     :list(shapes) => :list(shapes.map(item => {
       last_id += 1
@@ -127,45 +127,14 @@ test "whatever is added or set, a server finds one item at each index" (calls: L
 }
 
 // These fields are named like indexes, so they often meet a list's items.
-type Tree = leaf | absent | list(List<Tree>) | record(List<(Digit, Tree)>)
 type Digit = Int where 0 <= it <= 1
 
-// The key of each pair that a value writes, and of each of its items with how many pairs that has.
-type Layout { pairs: List<Text> = [], items: List<(Text, Int)> = [] }
-
-fn Layout.value_for(edit self, key: Str, tree: Tree) -> Value {
-  if tree is :leaf | :list([]) | :record([]) { @pairs.push(key) }
-
-  match tree {
-    :leaf => :flag
-    :absent => :absent
-    :list(trees) => {
-      var items = List<Value>()
-      for index, item in trees {
-        before = @pairs.size
-        items.push(@value_for("{key}[{index}]", item))
-        if @pairs.size > before { @items.push(("{key}[{index}]", @pairs.size - before)) }
-      }
-
-      :list(items)
-    }
-    :record(fields) => {
-      var record = Record()
-      for (name, field) in fields {
-        record = record.field("{name}", @value_for("{key}[{name}]", field))
-      }
-
-      :record(record)
-    }
-  }
-}
-
 test "a value is refused just if an item's key would have a pair that isn't the item's" (
-  first: Tree,
-  second: Tree,
+  first: Shape<Digit>,
+  second: Shape<Digit>,
 ) {
   var layout = Layout {}
-  value = layout.value_for("f", :record([(0, first), (0, second)]))
+  value = layout.value_for("f", Shape<Digit>.record([(0, first), (0, second)]))
   shared_keys = layout.items
     .filter(((key, own)) => layout.pairs.count(pair => pair.starts_with(key)) > own)
     .map(item => item.0)

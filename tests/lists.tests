@@ -1,5 +1,4 @@
 import linkparts { Link, ListStyle, Value }
-import url
 import ./helpers { at, decoded, params_in }
 
 test "each style writes a list in its own way" {
