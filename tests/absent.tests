@@ -16,24 +16,24 @@ test "a filter with nothing chosen isn't sent, but one with no fields is" {
   expect link.set("filter", Record(), style) == at("?filter&page=2")
 }
 
-test "nor is a record of absent fields inside another" {
+test "a record of absent fields writes nothing inside another record" {
   expect decoded(at("").set("f", Record().field("by", no_id()).field("s", "")))
     == "https://h/?f[s]="
   expect at("").set("f", Record().field("by", no_id())) == at("")
   expect decoded(at("").set("f", Record().field("by", Record()))) == "https://h/?f[by]"
 }
 
-test "nor a Map of absent values" {
+test "a Map of absent values writes nothing, but an empty Map is a bare name" {
   expect at("?f[a]=1").set("f", Map.of_pairs([("a", nothing), ("b", nothing)])) == at("")
   expect at("?f[a]=1").set("f", Map<Text, Text?>()) == at("?f")
 }
 
-test "nor an indexed list of absent items" {
+test "an indexed list of absent items writes nothing" {
   expect at("?t=a").set("t", [nothing, nothing], :indexed) == at("")
   expect at("").add("t", Record().field("rows", [[no_id()]]), :indexed) == at("")
 }
 
-test "as an item it leaves a gap and uses no index, which an empty item does" {
+test "an item that holds only absent values leaves its index free, but an empty item uses it" {
   link = at("?t[0]=a")
   absent = each(Value.record(no_id()), Value.list([:absent]))
   expect decoded(link.add("t", [absent, Value.text("x")], :indexed)) == "https://h/?t[0]=a&t[1]=x"

@@ -12,7 +12,7 @@ test "adding an empty value to a name that's in the query changes nothing" {
   expect Link.parse(address).add("t", empty, each(ListStyle.all)).text() == address
 }
 
-test "a new name, a flag and set still write the bare name" {
+test "an empty list is a bare name if it's set or its name is new, and a flag always is" {
   expect at("?tt=a").add("t", no_tags) == at("?tt=a&t")
   expect at("?t=a").add("t", Value.flag) == at("?t=a&t")
   expect at("?t=a").set("t", no_tags) == at("?t")
@@ -30,7 +30,7 @@ test "an empty field is left out only if its own key is in the query" {
   expect at("?f[g][t][]=a").add("f", Record().field("g", filter), style) == at("?f[g][t][]=a")
 }
 
-test "only the pairs from before the call count" {
+test "an empty field is written beside a pair that the same call gave its key" {
   twice = Record().field("t", "a").field("t", no_tags)
   expect decoded(at("").add("f", twice)) == "https://h/?f[t]=a&f[t]"
 }

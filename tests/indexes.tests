@@ -8,7 +8,7 @@ test "a second indexed list can't take the first one's indexes" {
   expect link.add("sort", [Record().field("by", "name")], :indexed) fails :index_in_use("sort[0]")
 }
 
-test "nor can a field that's given twice" {
+test "a field that's given twice can't have two lists that use one index" {
   expect at("")
     .set("f", Record().field("t", ["a"]).field("t", ["b"]), :indexed) fails :index_in_use("f[t][0]")
 }
@@ -28,7 +28,7 @@ fn twice(first: any QueryValue, second: any QueryValue) -> Record {
   Record().field("t", first).field("t", second)
 }
 
-test "nor can an item share its index with a field of the same value, in either order" {
+test "an item can't share its index with a field of the same value, in either order" {
   field = each(Value.text("a"), Value.record(Record().field("id", "a")), Value.list([]), Value.flag)
   numbered = Map.of_pairs([(0, field)])
   expect set_or_added(twice(numbered, ["b"])) fails :index_in_use("f[t][0]")

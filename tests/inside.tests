@@ -48,7 +48,7 @@ test "a link that's inside has the base's user or none" {
   expect not is_inside(each("https://bo@h/v2", "https://ann:pw@h/v2"), "https://ann@h/v2")
 }
 
-test "it's the result that has to be inside, and not the page" {
+test "a followed link has to be inside the base, but its page needn't be" {
   (page, base) = (Link.parse("https://h/v1/a"), Link.parse("https://h/v2"))
   expect page.follow_inside("../v2/a", base).text() == "https://h/v2/a"
   expect page.follow_inside(each("", "#top", "?page=2"), base) fails :outside_base

@@ -3,7 +3,7 @@ import ./helpers { at }
 
 const mixed = "?page%5Bsize%5D=5&a=1&%61=2&f&e="
 
-test "one value is a text, a bare name or absent" {
+test "read_value gives a text, a flag or absent" {
   expect at(mixed).read_value("page[size]") == :text("5")
   expect at(mixed).read_value("f") == :flag
   expect at(mixed).read_value("e") == :text("")
@@ -11,14 +11,14 @@ test "one value is a text, a bare name or absent" {
   expect at("?a+b=c+d%2B&a%2Bb=e").read_value("a b") == :text("c d+")
 }
 
-test "one value is refused if the name has any other pair" {
+test "read_value is refused if the name has any other pair" {
   name = each("page", "a")
   expect at(mixed).read_value(name) fails :not_one_value(name)
   expect at("?" + each("t=a&t=a", "t&t", "t&t=a", "t=a&t[0]=b", "t[]=a", "t["))
     .read_value("t") fails :not_one_value("t")
 }
 
-test "only a name's own pairs have to be UTF-8" {
+test "only a name's own pairs have to be UTF-8 for it to be read" {
   link = at("a?x=%FF&y=1&%FF")
   expect link.read_value("x") fails :not_utf8
   expect link.read_value("y") == :text("1")
@@ -66,7 +66,7 @@ test "indexed items are in numerical order, however large their indexes" {
   expect at("?f[t][{huge}1]=b&f[u]=x&f[t][{huge}0]=a").read_list("f[t]", :indexed) == ["a", "b"]
 }
 
-test "an index can't be repeated" {
+test "a list that repeats an index can't be read" {
   query = each("t[0]=a&t[0]=b", "t[7]=a&t[1]=b&t%5B%37]=a")
   expect at("?{query}").read_list("t", :indexed) fails :repeated_index("t")
 }
@@ -91,7 +91,7 @@ test "a pair that doesn't fit the style is refused, even beside one that does" {
   }
 }
 
-test "an item that isn't UTF-8 is refused" {
+test "a list can't be read if an item isn't UTF-8" {
   expect at("?t=a,%FF").read_list("t", :comma) fails :not_utf8
   expect at("?t[0]=%FF").read_list("t", :indexed) fails :not_utf8
 }

@@ -40,7 +40,7 @@ test "a link that the template couldn't give doesn't match" {
   expect matched(address, "https://h/v2", repos()) is none
 }
 
-test "a filled slot has to agree, and isn't returned" {
+test "a filled slot has to agree with the link, and isn't returned" {
   route = repos().fill("owner", "ann")
   expect matched("https://h/v2/repos/%61nn/tea.git", "https://h/v2", route)
     == values([("repo", "tea")])

@@ -88,7 +88,6 @@ test "what a URL can't hold is encoded" {
 test "an address needs a scheme and a host" {
   address = each("", "/a", "example.com/a", "//h/a", "mailto:a@b.c", "x://")
   expect Link.parse(address) fails :missing_host
-  expect Link.parse(each("file:///a", "FILE://h/a")) fails :refused_scheme("file")
 }
 
 test "an address that parsers would disagree about is refused" {

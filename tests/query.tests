@@ -57,7 +57,7 @@ test "removing a name drops the query's blanks, and the ? if no pair is left" {
   expect at(before).set(name, Value.absent) == at(after)
 }
 
-test "so does replacing one, and the other pairs keep their spelling" {
+test "replacing a name drops the query's blanks, and the other pairs keep their spelling" {
   expect at("list?&page=2&&q=a+b&").set("page", 3) == at("list?page=3&q=a+b")
 }
 

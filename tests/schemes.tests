@@ -20,7 +20,11 @@ test "a refused scheme has a problem of its own, with or without a host" {
   expect refusal(() => Link.parse(address)) == "the scheme {scheme} is refused"
 }
 
-test "that holds in any letter case, and the problem repeats nothing of the rest" (
+test "the problem holds the refused scheme, in lowercase" {
+  expect Link.parse(each("file:///a", "FILE://h/a")) fails :refused_scheme("file")
+}
+
+test "a scheme is refused in any letter case, and the problem repeats nothing of the rest" (
   capitals: u16,
   rest: Text,
 ) {
@@ -35,7 +39,7 @@ test "that holds in any letter case, and the problem repeats nothing of the rest
   expect refusal(() => at("").follow(address)) == "the scheme {scheme} is refused"
 }
 
-test "an address that only looks like one of those isn't refused for its scheme" {
+test "an address that only seems to have a refused scheme isn't refused for it" {
   (reference, reached) = each(
     ("database://h/a", "database://h/a"),
     ("app://h/a", "app://h/a"),

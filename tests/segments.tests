@@ -25,7 +25,7 @@ test "a base can be used again" {
   expect base == api()
 }
 
-test "the names may be an array, a List or a slice" {
+test "the names for segments may be an array, a List or a slice" {
   array = [3, 1]
   names = "docs/faq.html".split('/').list()
   expect api().segments(array).text() == "https://api.test/v1/3/1"

@@ -27,24 +27,24 @@ test "keys are compared after decoding once, and pairs keep their spelling" {
   expect at("?a=1&%257A=2").sort_query() == at("?%257A=2&a=1")
 }
 
-test "a key or a value needn't be UTF-8" {
+test "a key or a value needn't be UTF-8 to be sorted" {
   expect at("?%FF=1&%C3%A9=2&z=%FF&p=100%").sort_query().text()
     == "https://h/?p=100%&z=%FF&%C3%A9=2&%FF=1"
 }
 
-test "blanks are dropped, and so is the ? if no pair is left" {
+test "sorting drops the blanks, and the ? if no pair is left" {
   expect at("?flag&&e=&=x&").sort_query().text() == "https://h/?=x&e=&flag"
   expect at("a?&#top").sort_query().text() == "https://h/a#top"
   expect at(each("a?", "a")).sort_query() == at("a")
   expect at("?&=&").sort_query() == at("?=")
 }
 
-test "a field goes by its full key" {
+test "a field is sorted by its full key" {
   expect at("?sort=age&page%5Bsize%5D=5&page[number]=2").sort_query().text()
     == "https://h/?page[number]=2&page%5Bsize%5D=5&sort=age"
 }
 
-test "what's set or added afterward goes where it would on any link" {
+test "what's set or added after sorting goes where it would on any link" {
   link = at("?c=3&b=2").sort_query()
   expect link == at("?b=2&c=3")
   expect link.set("a", 1) == at("?b=2&c=3&a=1")
