@@ -45,6 +45,27 @@ test "a field may be named like an index that no item uses" {
   expect set_or_added(twice(zero, zero)) == "https://h/?f[t][0]=a&f[t][0]=a"
 }
 
+fn texts(count: Size) -> List<Text> { List.filled(count, Text("b")) }
+
+test "a field takes an index only if the list is long enough to reach it" {
+  nine = Map.of_pairs([(9, "a")])
+  expect set_or_added(twice(nine, texts(10))) fails :index_in_use("f[t][9]")
+  expect set_or_added(twice(nine, texts(9)))
+    == "https://h/?f[t][9]=a" + List.filled_by(9, index => "&f[t][{index}]=b").join("")
+
+  expect set_or_added(twice(Map.of_pairs([(10, "a")]), texts(11))) fails :index_in_use("f[t][10]")
+}
+
+test "a field whose name has a leading zero takes no index" {
+  expect set_or_added(twice(Record().field("00", "a"), ["b"])) == "https://h/?f[t][00]=a&f[t][0]=b"
+}
+
+test "a later call may repeat an item's key by name, and then the list can't be read" {
+  link = at("").add("t", ["a"], :indexed).add("t[0]", "b")
+  expect decoded(link) == "https://h/?t[0]=a&t[0]=b"
+  expect link.read_list("t", :indexed) fails :repeated_index("t")
+}
+
 test "a later call may extend an item" {
   link = at("?t[0][id]=7")
   style = each(ListStyle.all)

@@ -111,6 +111,11 @@ test "links are equal if their texts are, and print as them" {
   expect "{link}" == "https://example.com/"
 }
 
+test "a printed link shows its password and its tokens" {
+  link = Link.parse("https://ann:pw@h/?token=S")
+  expect "{link}" == "https://ann:pw@h/?token=S"
+}
+
 test "a link's text parses to the same link" (rest: Text) {
   link = Link.parse(each("https://", "https://h/", "app://h/?") + rest) catch _ { return }
   expect Link.parse(link.text()) == link

@@ -69,6 +69,11 @@ test "blanks stay if the name isn't found, and when a value is added" {
   expect at("list?a&&b&").add("a", 1) == at("list?a&&b&a=1")
 }
 
+test "removing the empty name removes the blanks, and the pairs that have no name" {
+  expect at("?=x&[0]=1&a&&b").without("").text() == "https://h/?a&b"
+  expect at("?").without("").text() == "https://h/"
+}
+
 test "a value needs a name" {
   expect at("").set("", 1) fails :empty_name
   expect at("").add("", Value.flag) fails :empty_name

@@ -50,6 +50,8 @@ test "delimiters in a segment are data" {
     ("..#x", "..%23x"),
     ("/", "%2F"),
     ("./", ".%2F"),
+    (";x", "%3Bx"),
+    (".;x", ".%3Bx"),
     ("%2e%2e", "%252e%252e"),
     ("a b+c;d", "a%20b%2Bc%3Bd"),
     (".\t.", ".%09."),

@@ -1,6 +1,7 @@
 // Writes a page's links as README.md shows it.
 import linkparts { Link }
 import markup
+import ./helpers { at }
 
 fn href(target: Link, page: Link) -> Text {
   shortest = target.relative_to(page)
@@ -68,4 +69,15 @@ test "each link and image in the markup leads to its target" (from: Place, to: P
   written = attribute(header(page, target, [("Title", target)]), each("src", "href"))
   expect written == if from.site == to.site { target.relative_to(page) } else { target.text() }
   expect page.follow(written) == target
+}
+
+test "Html turns down a whole URL that has a user or the scheme ftp" {
+  target = Link.parse(each("ftp://h/f", "https://ann@h/b"))
+  expect attribute(header(at("a"), target, [("Title", target)]), each("src", "href"))
+    == "about:invalid"
+}
+
+test "a link that has its page's user is relative, so Html keeps it" {
+  (page, target) = (Link.parse("https://ann@h/a"), Link.parse("https://ann@h/b"))
+  expect attribute(header(page, target, [("Title", target)]), each("src", "href")) == "b"
 }

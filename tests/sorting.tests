@@ -44,6 +44,16 @@ test "a field is sorted by its full key" {
     == "https://h/?page[number]=2&page%5Bsize%5D=5&sort=age"
 }
 
+test "sorting reorders a name's fields" {
+  expect at("?s[name]=asc&s[age]=desc").sort_query().text() == "https://h/?s[age]=desc&s[name]=asc"
+}
+
+test "indexes are sorted as text, and their list is still read in order" {
+  link = at("?t[1]=a&t[2]=b&t[10]=c").sort_query()
+  expect link.text() == "https://h/?t[10]=c&t[1]=a&t[2]=b"
+  expect link.read_list("t", :indexed) == ["a", "b", "c"]
+}
+
 test "what's set or added after sorting goes where it would on any link" {
   link = at("?c=3&b=2").sort_query()
   expect link == at("?b=2&c=3")
