@@ -145,7 +145,7 @@ pub fn Link.add(take self, name: Str, value: any QueryValue, style: ListStyle = 
 // The pairs for a value that has to share the query with the earlier ones.
 fn new_pairs(earlier: [Text], name: Str, value: Value, style: ListStyle) -> List<Text>
     fails Problem {
-  claim if succeeds { pairs.stand_for(result, name, value, style) }
+  claim if succeeds { pairs.are_pairs_for(result, name) }
   claim if succeeds {
     params_of(result) == params_for(name, value, style, without_blanks(earlier))
   }

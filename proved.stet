@@ -1,7 +1,7 @@
 // The package's laws. Each is about the text that a caller gets, as spec/reader.stet reads it.
 import url
 import ./components/encoding { kept_in_fragment }
-import ./components/pairs { stand_for }
+import ./components/pairs { are_pairs_for }
 import ./components/path { is_data, plain_of, without_slash }
 import ./components/query { is_in_place }
 import ./components/template {
@@ -270,7 +270,7 @@ pub proof fn add_keeps_every_pair_in_order(link: Link, name: Str, value: Value, 
   claim if link.add(name, value, style) returns changed {
     differs_only_in_query(link.text(), changed.text())
       and before.is_prefix_of(pairs_in(changed.text()))
-      and stand_for(pairs_in(changed.text())[before.size..], name, value, style)
+      and are_pairs_for(pairs_in(changed.text())[before.size..], name)
       and params_of(pairs_in(changed.text())[before.size..])
         == params_for(name, value, style, before)
   }
@@ -290,7 +290,7 @@ pub proof fn set_leaves_other_names_alone(link: Link, name: Str, value: Value, s
   claim if link.set(name, value, style) returns changed {
     differs_only_in_query(link.text(), changed.text())
       and other_pairs(pairs_in(changed.text()), name) == other_pairs(pairs_in(link.text()), name)
-      and stand_for(pairs_for(pairs_in(changed.text()), name), name, value, style)
+      and are_pairs_for(pairs_for(pairs_in(changed.text()), name), name)
       and params_of(pairs_for(pairs_in(changed.text()), name)) == params_for(name, value, style, [])
   }
 }

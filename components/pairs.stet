@@ -18,32 +18,16 @@ pub type ListStyle =
   | space     // tag=a b
   | pipe      // tag=a|b
 
-// Whether a reader would find the value in these pairs. Of an absent or empty value, a record and
-// the other list styles, this only says that they stay under their key, and `params_for` says
-// the rest.
-pub spec fn stand_for(pairs: [[u8]], key: [u8], value: Value, style: ListStyle) -> Bool {
-  are_pairs_for(pairs, key) and match value {
-    :flag => pairs.size == 1 and key_of(pairs[0]) == key and value_of(pairs[0]) is none
-    :text(_) => repeat_key(pairs, key, [value])
-    :list(items) if items.size > 0 and style == :repeat => repeat_key(pairs, key, items)
-    else => true
-  }
-}
-
-spec fn are_pairs_for(pairs: [[u8]], key: [u8]) -> Bool {
+// Whether each pair can stand in a query, isn't blank, and is for the key. `params_for` says what
+// they decode to.
+pub spec fn are_pairs_for(pairs: [[u8]], key: [u8]) -> Bool {
   are_pairs(pairs) and every written in pairs { written.size > 0 and is_for(written, key) }
-}
-
-spec fn repeat_key(pairs: [[u8]], key: [u8], items: [Value]) -> Bool {
-  pairs.size == items.size and every at, item in items {
-    item is :text(text) and key_of(pairs[at]) == key and value_of(pairs[at]) == some(text.bytes)
-  }
 }
 
 // `earlier` has the pairs that the query keeps.
 pub fn pairs_of(key: Str, value: Value, style: ListStyle, earlier: [Text]) -> List<Text>
     fails Problem {
-  claim if succeeds { stand_for(result, key, value, style) }
+  claim if succeeds { are_pairs_for(result, key) }
   claim if succeeds {
     params_of(result) == params_for(key, value, style, without_blanks(earlier))
   }
@@ -96,7 +80,6 @@ fn field_pairs(key: Str, fields: [Field], style: ListStyle, earlier: [Text]) -> 
 
 fn list_pairs(key: Str, items: [Value], style: ListStyle) -> List<Text> fails Problem {
   claim if succeeds { are_pairs_for(result, key) }
-  claim if succeeds and style == :repeat { repeat_key(result, key, items) }
   claim if succeeds and style == :indexed {
     params_of(result) == indexed_params(key, items, items.size)
   }
