@@ -436,36 +436,23 @@ pub proof fn an_item_is_found_at_its_index(
   nesting.item_is_found(name, items, items.size, at)
 }
 
-// This one is about the whole query, since that's where a server looks for the index.
-pub proof fn an_added_item_shares_its_index_with_nothing(
-  link: Link,
-  name: Str,
-  items: List<Value>,
-  at: Int,
-) {
+// So the next law, which is about the parts of a value, covers each of a list's items.
+pub proof fn each_item_is_a_part(name: Str, items: List<Value>, at: Int) {
   require 0 <= at < items.size, not is_absent(items[at], :indexed)
+  claim parts_in(name, :list(items))
+    .has(Part { key: inner_key(name, signed_decimal(at)), value: items[at], is_item: true })
 
-  spec key = inner_key(name, signed_decimal(at))
-
-  claim if link.text() returns before
-      and link.add(name, Value.list(items), :indexed) returns changed
-      and changed.text() returns after {
-    params_under(params_of(pairs_in(before)), key).size == 0
-      and params_under(params_of(pairs_in(after)), key) == params_for(key, items[at], :indexed, [])
-  }
-
-  if link.text() returns before
-      and link.add(name, Value.list(items), :indexed) returns changed
-      and changed.text() returns after {
-    spec added = pairs_in(after)[pairs_in(before).size..]
-    add_keeps_every_pair_in_order(link, name, :list(items), :indexed)
-    nesting.free_item_is_found(pairs_in(before), added, name, items, at)
-  }
+  nesting.item_is_a_part(name, items, items.size, at)
 }
 
-// The same for an item at any depth, whatever else the value holds.
+// This one is about the whole query, since that's where a server looks for the index. It holds for
+// an item at any depth, whatever else the value holds.
 pub proof fn no_item_shares_its_index(link: Link, name: Str, value: Value, item: Part) {
   require parts_in(name, value).has(item), item.is_item
+  claim if link.text() returns before and link.add(name, value, :indexed) returns _ {
+    params_under(params_of(pairs_in(before)), item.key).size == 0
+  }
+
   claim if link.add(name, value, :indexed) returns changed and changed.text() returns after {
     has_its_key_to_itself(item, params_of(pairs_in(after)))
   }
@@ -506,16 +493,12 @@ pub proof fn a_field_is_found_by_its_name(
   }
 
   nesting.field_is_found(name, record.fields, style, field_name, earlier)
-  prove if not has_pair_for(earlier, key) {
-    every field in named {
+  prove every field in named {
+    if not has_pair_for(earlier, key) {
       (params_for(key, field.value, style, earlier).size == 0) == is_absent(field.value, style)
     }
   } by {
-    prove every field in named {
-      (params_for(key, field.value, style, earlier).size == 0) == is_absent(field.value, style)
-    } by {
-      nesting.only_absent_has_no_pair(key, field.value, style, earlier)
-    }
+    nesting.only_absent_has_no_pair(key, field.value, style, earlier)
   }
 }
 

@@ -143,33 +143,13 @@ pub proof fn item_is_found(key: [u8], items: [Value], count: Int, at: Int) {
   }
 }
 
-proof fn item_is_a_part(key: [u8], items: [Value], count: Int, at: Int) {
+pub proof fn item_is_a_part(key: [u8], items: [Value], count: Int, at: Int) {
   require 0 <= at < count <= items.size, not is_absent(items[at], :indexed)
   decreases count
   claim parts_in_list(key, items, count)
     .has(Part { key: inner_key(key, signed_decimal(at)), value: items[at], is_item: true })
 
   if at < count - 1 { item_is_a_part(key, items, count - 1, at) }
-}
-
-pub proof fn free_item_is_found(
-  earlier: [[u8]],
-  added: [[u8]],
-  key: [u8],
-  items: List<Value>,
-  at: Int,
-) {
-  require 0 <= at < items.size, not is_absent(items[at], :indexed)
-  require has_free_indexes(earlier, key, :list(items))
-  require params_of(added) == params_for(key, :list(items), :indexed, earlier)
-
-  spec own_key = inner_key(key, signed_decimal(at))
-
-  claim params_under(params_of(earlier), own_key).size == 0
-  claim params_under(params_of(earlier + added), own_key)
-    == params_for(own_key, items[at], :indexed, [])
-
-  item_is_a_part(key, items, items.size, at)
 }
 
 pub proof fn parts_are_inside(key: [u8], value: Value) {
@@ -246,10 +226,10 @@ pub proof fn added_item_is_alone(
 ) {
   require parts_in(name, value).has(item), item.is_item, has_free_indexes(earlier, name, value)
   require params_of(added) == params_for(name, value, :indexed, earlier)
+  claim params_under(params_of(earlier), item.key) == []
   claim has_its_key_to_itself(item, params_of(earlier + added))
 
   ignores_other_keys(name, value, earlier, item.key)
-  prove params_under(params_of(earlier), item.key) == []
   prove params_of(earlier + added) == params_of(earlier) + params_of(added)
 }
 
