@@ -23,9 +23,10 @@ import ./proofs/repairing
 import ./proofs/shortness
 import ./proofs/splitting
 import ./proofs/walking
+import ./spec/origins { has_refused_scheme }
+import ./spec/queries { pairs_in, params_of, without_blanks }
 import ./spec/reader {
-  Components, decoded, follow, has_refused_scheme, pairs_in, params_of, recompose, segments_of,
-  segments_reached, split, without_blanks,
+  Components, decoded, follow, recompose, segments_of, segments_reached, split,
 }
 import ./spec/spelling { has_free_indexes, is_writable, params_for }
 import ./spec/tidiness { is_escaped, is_tidy }

@@ -24,10 +24,12 @@ import ./spec/finding {
   are_texts_of, are_utf8, as_params, has_one_value, is_list, is_value_in, items_in, lies_inside,
 }
 import ./spec/order { are_in_key_order, ask_the_same }
+import ./spec/origins { implied_port, is_refused_scheme, port_reached }
+import ./spec/paths { climbs, stays_inside }
+import ./spec/queries { has_pair_for, other_pairs, pairs_for, pairs_in, params_of, params_under }
 import ./spec/reader {
-  Components, climbs, decoded, host_of, follow, has_pair_for, implied_port, is_dot_segment,
-  is_refused_scheme, marked, other_pairs, pairs_for, pairs_in, params_of, params_under, port_of,
-  port_reached, resolve, segments_of, split, segments_reached, stays_inside,
+  Components, decoded, follow, host_of, is_dot_segment, marked, port_of, resolve, segments_of,
+  segments_reached, split,
 }
 import ./spec/spelling {
   Part, has_free_indexes, has_its_key_to_itself, inner_key, is_absent, is_empty, is_writable,

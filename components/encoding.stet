@@ -1,6 +1,7 @@
 // The characters that each component leaves unencoded, and how one is decoded.
 import url
-import ../spec/reader { decoded, form_decoded }
+import ../spec/queries { form_decoded }
+import ../spec/reader { decoded }
 import ./problem { Problem }
 
 // Only the unreserved ones, since APIs give meanings to the others, as in /books/7:delete.

@@ -2,7 +2,7 @@
 // one place for each index, so it would drop the earlier item or merge the two.
 import ../proofs/indexing { keys_of }
 import ../proofs/nesting
-import ../spec/reader { has_pair_for, without_blanks }
+import ../spec/queries { has_pair_for, without_blanks }
 import ../spec/spelling {
   has_free_indexes, is_absent, is_writable, parts_in, parts_in_list, parts_in_record,
 }

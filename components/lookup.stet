@@ -4,7 +4,7 @@ import ../spec/finding {
   are_texts_of, are_utf8, as_params, has_one_value, index_of, is_item, is_list, is_value_in,
   items_in, rank_of,
 }
-import ../spec/reader { pairs_for, params_of, without_blanks }
+import ../spec/queries { pairs_for, params_of, without_blanks }
 import ./encoding { decode }
 import ./pairs { ListStyle }
 import ./problem { Problem }

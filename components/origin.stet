@@ -1,9 +1,7 @@
 // The part of a link before its path, which nothing changes once it has been parsed.
 import url
-import ../spec/reader {
-  Components, has_refused_scheme, host_of, implied_port, is_refused_scheme, is_undivided, port_of,
-  user_of,
-}
+import ../spec/origins { has_refused_scheme, implied_port, is_refused_scheme }
+import ../spec/reader { Components, host_of, is_undivided, port_of, user_of }
 import ../spec/tidiness { are_tidy_parts, has_only_url_bytes, is_escaped }
 import ./problem { Problem }
 

@@ -1,6 +1,6 @@
 // Writes a named value as the percent-encoded pairs of a query.
 import ../proofs/escapes
-import ../spec/reader { form_decoded, is_for, key_of, params_of, value_of, without_blanks }
+import ../spec/queries { form_decoded, is_for, key_of, params_of, value_of, without_blanks }
 import ../spec/spelling {
   flat_params, indexed_params, inner_key, is_field_name, is_writable, params_for, text_of,
 }

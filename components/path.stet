@@ -7,9 +7,8 @@ import ../proofs/repairing
 import ../proofs/resolving
 import ../proofs/splitting
 import ../spec/finding { is_path_inside }
-import ../spec/reader {
-  climbs, decoded, is_dot_segment, is_undivided, pchar, segments_reached, stays_inside, unreserved,
-}
+import ../spec/paths { climbs, stays_inside }
+import ../spec/reader { decoded, is_dot_segment, is_undivided, pchar, segments_reached, unreserved }
 import ../spec/tidiness { is_escaped }
 import ./encoding { kept_in_segment, kept_in_template }
 import ./problem { Problem }

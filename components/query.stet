@@ -4,7 +4,7 @@ import ../proofs/sifting
 import ../proofs/sorting
 import ../proofs/splitting
 import ../spec/order { are_in_key_order, ask_the_same }
-import ../spec/reader {
+import ../spec/queries {
   has_pair_for, is_for, key_of, other_pairs, pairs_for, place_of, without_blanks,
 }
 import ../spec/tidiness { has_only_url_bytes }

@@ -1,5 +1,6 @@
 // Paths with named slots, such as `users/{user}/files/{name}.json`.
-import ../spec/reader { decoded, stays_inside }
+import ../spec/paths { stays_inside }
+import ../spec/reader { decoded }
 import ./path { LinkPath, Piece, check_segment, plain_of, spelling_of, without_slash }
 import ./problem { Problem }
 

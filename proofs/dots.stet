@@ -1,6 +1,6 @@
 // Lemmas about dot segments.
 import url
-import ../spec/reader { climbs }
+import ../spec/paths { climbs }
 
 pub proof fn removing_dots_adds_nothing(path: Str, c: u8) {
   require c is '?' | '#', not path.has(c)

@@ -1,6 +1,7 @@
 // Lemmas about percent-encoding.
 import url
-import ../spec/reader { decoded, form_decoded }
+import ../spec/queries { form_decoded }
+import ../spec/reader { decoded }
 
 pub proof fn decodes_back(plain: [u8], kept: AsciiSet) {
   require not kept.has('%')

@@ -1,9 +1,9 @@
 // Lemmas that say that an item has its pairs to itself just if no other part has its key.
 import ../components/value { Field, Value }
-import ../spec/reader { Param, has_pair_for, is_under, params_under }
+import ../spec/queries { Param, has_pair_for, is_under, params_under }
 import ../spec/spelling {
-  Part, has_free_indexes, has_its_key_to_itself, indexed_params, inner_key, is_absent,
-  is_field_name, is_writable, params_for, parts_in, parts_in_list, parts_in_record, unless_absent,
+  Part, has_free_indexes, has_its_key_to_itself, indexed_params, inner_key, is_absent, is_writable,
+  params_for, parts_in, parts_in_list, parts_in_record,
 }
 import ./nesting { only_absent_has_no_pair, parts_are_inside, stay_under_their_key }
 

@@ -2,7 +2,7 @@
 import ../components/pairs { ListStyle }
 import ../components/value { Value }
 import ../spec/finding { are_texts_of, are_utf8, index_of, is_list, items_in, rank_of }
-import ../spec/reader { Param }
+import ../spec/queries { Param }
 import ../spec/spelling {
   flat_params, indexed_params, inner_key, is_writable, params_for, separator_of, text_of,
 }

@@ -1,7 +1,7 @@
 // Lemmas about the keys of a nested value's pairs.
 import ../components/pairs { ListStyle }
 import ../components/value { Field, Value }
-import ../spec/reader { has_pair_for, is_under, other_pairs, pairs_for, params_of, params_under }
+import ../spec/queries { has_pair_for, is_under, pairs_for, params_of, params_under }
 import ../spec/spelling {
   Part, has_free_indexes, has_its_key_to_itself, indexed_params, inner_key, is_absent, params_for,
   parts_in, parts_in_list,

@@ -1,7 +1,7 @@
 // Lemmas about the order of indexed items.
 import ../components/lookup { Item }
 import ../spec/finding { index_of, rank_of }
-import ../spec/reader { Param }
+import ../spec/queries { Param }
 
 pub spec fn comes_before(a: [u8], b: [u8]) -> Bool {
   a.size < b.size or (a.size == b.size and a.less(b))

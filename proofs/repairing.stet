@@ -1,9 +1,9 @@
 // Lemmas that say that repairing makes an address tidy, and leaves a tidy one alone.
 import url
 import ../components/origin { Origin }
+import ../spec/origins { has_refused_scheme, is_refused_scheme }
 import ../spec/reader {
-  Components, cut_scheme, has_refused_scheme, host_of, is_refused_scheme, marked, port_of,
-  recompose, split, user_of, without_dots,
+  Components, cut_scheme, host_of, marked, port_of, recompose, split, user_of, without_dots,
 }
 import ../spec/tidiness { are_tidy_parts, has_only_url_bytes, is_escaped, is_tidy, is_url_byte }
 import ./splitting { splits_back }

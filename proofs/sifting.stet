@@ -1,5 +1,5 @@
 // Lemmas about sifting a query's pairs by name.
-import ../spec/reader { is_for, other_pairs, pairs_for, place_of, without_blanks }
+import ../spec/queries { is_for, other_pairs, pairs_for, place_of, without_blanks }
 
 // `added` goes between two runs of pairs that are for other names.
 pub proof fn sifts_apart(before: [[u8]], added: [[u8]], after: [[u8]], name: [u8]) {

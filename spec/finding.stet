@@ -4,7 +4,10 @@ import ../components/lookup { Pair }
 import ../components/pairs { ListStyle }
 import ../components/path { without_slash }
 import ../components/value { Value }
-import ./reader { Param, climbs, decoded, host_of, port_reached, segments_of, split, user_of }
+import ./origins { port_reached }
+import ./paths { climbs }
+import ./queries { Param }
+import ./reader { decoded, host_of, segments_of, split, user_of }
 import ./spelling { inner_key, separator_of }
 
 pub spec fn lies_inside(address: [u8], base: [u8]) -> Bool {

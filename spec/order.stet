@@ -1,6 +1,6 @@
 // What a sorted query is, written from README.md. The claims use these definitions, and the code
 // doesn't.
-import ./reader { key_of }
+import ./queries { key_of }
 
 pub spec fn has_smaller_key(a: [u8], b: [u8]) -> Bool { key_of(a).less(key_of(b)) }
 

@@ -52,32 +52,6 @@ pub spec fn host_of(authority: [u8]) -> [u8] {
   host_and_port[..host_and_port.size - marked(":", port_of(host_and_port), "").size]
 }
 
-// The port that a client connects to if the URL names none, from IANA's registry.
-pub spec fn implied_port(scheme: [u8]) -> Int? {
-  if scheme == "ftp" { return 21 }
-  if scheme == "http" or scheme == "ws" { return 80 }
-  if scheme == "https" or scheme == "wss" { return 443 }
-  none
-}
-
-// Whether a browser would run the address, take it as the content itself, or read a local file.
-pub spec fn is_refused_scheme(scheme: [u8]) -> Bool {
-  name = scheme.lower_ascii()
-  name == "javascript" or name == "vbscript" or name == "data" or name == "file"
-}
-
-pub spec fn has_refused_scheme(address: [u8]) -> Bool {
-  cut_scheme(address).0 is some(scheme) and is_refused_scheme(scheme)
-}
-
-// The port that a client connects to.
-pub spec fn port_reached(address: [u8]) -> Int? {
-  digits = port_of(split(address).authority else [])
-    else return implied_port(split(address).scheme else [])
-
-  parsed_int(digits)
-}
-
 // Joins the components again (section 5.3).
 pub spec fn recompose(parts: Components) -> [u8] {
   marked("", parts.scheme, ":")
@@ -100,17 +74,10 @@ pub const pchar = ascii_set_where(c => unreserved.has(c) or "!$&'()*+,;=:@".has(
 
 pub spec fn decoded(text: [u8]) -> [u8] { url.percent_decode_spec(text) }
 
-// As in browsers, a dot may be spelled %2e.
+// A dot may be spelled %2e, like any unreserved character (section 6.2.2.2).
 pub spec fn is_dot_segment(segment: [u8]) -> Bool {
   decoded(segment) == "." or decoded(segment) == ".."
 }
-
-// Whether a server could go up a folder, if it decodes a segment and then splits it at slashes,
-// backslashes and semicolons.
-pub spec fn climbs(plain: [u8]) -> Bool { plain.split_where(c => c is '/' | '\\' | ';').has("..") }
-
-// Whether a segment that decodes to this text names something inside its folder.
-pub spec fn stays_inside(plain: [u8]) -> Bool { plain != "" and plain != "." and not climbs(plain) }
 
 // Whether the text has none of the delimiters that end a segment, a scheme or an authority.
 pub spec fn is_undivided(text: [u8]) -> Bool {
@@ -184,56 +151,3 @@ pub spec fn without_dots(steps: [[u8]]) -> [[u8]] {
 }
 
 pub spec fn all_but_last(segments: [[u8]]) -> [[u8]] { segments[..max(segments.size - 1, 0)] }
-
-// The pairs of a URL's query, still encoded. As in a form, an empty one doesn't count.
-pub spec fn pairs_in(address: [u8]) -> [[u8]] {
-  without_blanks((split(address).query else []).parts('&'))
-}
-
-pub spec fn without_blanks(pairs: [[u8]]) -> [[u8]] { pairs.filter(pair => pair.size > 0) }
-
-// As in a form, a + is read as a space.
-pub spec fn form_decoded(text: [u8]) -> [u8] { text.percent_decoded_leniently(true) }
-
-pub spec fn key_of(pair: [u8]) -> [u8] { form_decoded(pair.cut('=').0) }
-
-// Returns none for a bare key.
-pub spec fn value_of(pair: [u8]) -> [u8]? {
-  if pair.cut('=').1 is some(value) { some(form_decoded(value)) } else { none }
-}
-
-// A pair as a server has it, after decoding.
-pub spec data Param { key: List<u8>, value: List<u8>? }
-
-pub spec fn params_of(pairs: [[u8]]) -> [Param] {
-  pairs.map(pair => Param { key: key_of(pair), value: value_of(pair) })
-}
-
-// Whether the pair is for the name, or for an item or a field of it.
-pub spec fn is_for(pair: [u8], name: [u8]) -> Bool {
-  key_of(pair) == name or key_of(pair).starts_with(name + "[")
-}
-
-pub spec fn pairs_for(pairs: [[u8]], name: [u8]) -> [[u8]] {
-  pairs.filter(pair => is_for(pair, name))
-}
-
-pub spec fn has_pair_for(pairs: [[u8]], name: [u8]) -> Bool {
-  any pair in pairs { is_for(pair, name) }
-}
-
-// Where the name's first pair is, or the end if it has none.
-pub spec fn place_of(pairs: [[u8]], name: [u8]) -> Int {
-  pairs.find_where(pair => is_for(pair, name)) else pairs.size
-}
-
-pub spec fn other_pairs(pairs: [[u8]], name: [u8]) -> [[u8]] {
-  pairs.filter(pair => not is_for(pair, name))
-}
-
-// Whether the decoded key is the name, or that of an item or a field of it.
-pub spec fn is_under(key: [u8], name: [u8]) -> Bool { key == name or key.starts_with(name + "[") }
-
-pub spec fn params_under(params: [Param], name: [u8]) -> [Param] {
-  params.filter(param => is_under(param.key, name))
-}

@@ -2,7 +2,7 @@
 // claims use these definitions, and the code doesn't.
 import ../components/pairs { ListStyle }
 import ../components/value { Field, Record, Value }
-import ./reader { Param, has_pair_for, params_under }
+import ./queries { Param, has_pair_for, params_under }
 
 // Whether the value is absent, or holds something and all that it holds is absent.
 pub spec fn is_absent(value: Value, style: ListStyle) -> Bool {

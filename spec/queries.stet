@@ -1,0 +1,56 @@
+// How a server reads a query as a form's pairs, and which pairs this package counts as a name's.
+// RFC 3986 says neither. The claims use these definitions, and the code doesn't.
+import ./reader { split }
+
+// The pairs of a URL's query, still encoded. As in a form, an empty one doesn't count.
+pub spec fn pairs_in(address: [u8]) -> [[u8]] {
+  without_blanks((split(address).query else []).parts('&'))
+}
+
+pub spec fn without_blanks(pairs: [[u8]]) -> [[u8]] { pairs.filter(pair => pair.size > 0) }
+
+// As in a form, a + is read as a space.
+pub spec fn form_decoded(text: [u8]) -> [u8] { text.percent_decoded_leniently(true) }
+
+pub spec fn key_of(pair: [u8]) -> [u8] { form_decoded(pair.cut('=').0) }
+
+// Returns none for a bare key.
+pub spec fn value_of(pair: [u8]) -> [u8]? {
+  if pair.cut('=').1 is some(value) { some(form_decoded(value)) } else { none }
+}
+
+// A pair as a server has it, after decoding.
+pub spec data Param { key: List<u8>, value: List<u8>? }
+
+pub spec fn params_of(pairs: [[u8]]) -> [Param] {
+  pairs.map(pair => Param { key: key_of(pair), value: value_of(pair) })
+}
+
+// Whether the pair is for the name, or for an item or a field of it.
+pub spec fn is_for(pair: [u8], name: [u8]) -> Bool {
+  key_of(pair) == name or key_of(pair).starts_with(name + "[")
+}
+
+pub spec fn pairs_for(pairs: [[u8]], name: [u8]) -> [[u8]] {
+  pairs.filter(pair => is_for(pair, name))
+}
+
+pub spec fn has_pair_for(pairs: [[u8]], name: [u8]) -> Bool {
+  any pair in pairs { is_for(pair, name) }
+}
+
+// Where the name's first pair is, or the end if it has none.
+pub spec fn place_of(pairs: [[u8]], name: [u8]) -> Int {
+  pairs.find_where(pair => is_for(pair, name)) else pairs.size
+}
+
+pub spec fn other_pairs(pairs: [[u8]], name: [u8]) -> [[u8]] {
+  pairs.filter(pair => not is_for(pair, name))
+}
+
+// Whether the decoded key is the name, or that of an item or a field of it.
+pub spec fn is_under(key: [u8], name: [u8]) -> Bool { key == name or key.starts_with(name + "[") }
+
+pub spec fn params_under(params: [Param], name: [u8]) -> [Param] {
+  params.filter(param => is_under(param.key, name))
+}
