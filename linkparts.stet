@@ -24,7 +24,7 @@ import ./proofs/shortness
 import ./proofs/splitting
 import ./proofs/walking
 import ./spec/origins { has_refused_scheme }
-import ./spec/queries { pairs_in, params_of, without_blanks }
+import ./spec/queries { are_pairs_for, pairs_in, params_of, without_blanks }
 import ./spec/reader {
   Components, decoded, follow, recompose, segments_of, segments_reached, split,
 }
@@ -146,7 +146,7 @@ pub fn Link.add(take self, name: Str, value: any QueryValue, style: ListStyle = 
 // The pairs for a value that has to share the query with the earlier ones.
 fn new_pairs(earlier: [Text], name: Str, value: Value, style: ListStyle) -> List<Text>
     fails Problem {
-  claim if succeeds { pairs.are_pairs_for(result, name) }
+  claim if succeeds { are_pairs_for(result, name) }
   claim if succeeds {
     params_of(result) == params_for(name, value, style, without_blanks(earlier))
   }

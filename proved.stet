@@ -1,12 +1,5 @@
 // The package's laws. Each is about the text that a caller gets, as spec/reader.stet reads it.
 import url
-import ./components/encoding { kept_in_fragment }
-import ./components/pairs { are_pairs_for }
-import ./components/path { is_data, plain_of, without_slash }
-import ./components/query { is_in_place }
-import ./components/template {
-  are_read_from, is_ready, is_written_as, pieces_in, tokens_of, with_value,
-}
 import ./linkparts { Link, ListStyle, Pair, QueryValue, Record, Template, Value }
 import ./proofs/dots
 import ./proofs/escapes
@@ -25,8 +18,11 @@ import ./spec/finding {
 }
 import ./spec/order { are_in_key_order, ask_the_same }
 import ./spec/origins { implied_port, is_refused_scheme, port_reached }
-import ./spec/paths { climbs, stays_inside }
-import ./spec/queries { has_pair_for, other_pairs, pairs_for, pairs_in, params_of, params_under }
+import ./spec/paths { climbs, is_data, plain_of, stays_inside, without_slash }
+import ./spec/queries {
+  are_pairs_for, has_pair_for, is_in_place, other_pairs, pairs_for, pairs_in, params_of,
+  params_under,
+}
 import ./spec/reader {
   Components, decoded, follow, host_of, is_dot_segment, marked, port_of, resolve, segments_of,
   segments_reached, split,
@@ -35,6 +31,7 @@ import ./spec/spelling {
   Part, has_free_indexes, has_its_key_to_itself, inner_key, is_absent, is_empty, is_writable,
   params_for, parts_in, separator_of, text_of,
 }
+import ./spec/templates { are_read_from, is_ready, is_written_as, pieces_in, tokens_of, with_value }
 
 // ## Bases
 
@@ -560,7 +557,7 @@ pub proof fn a_fragment_reads_back(link: Link, value: Str) {
   claim after == Components { ..split(link.text()), fragment: after.fragment }
   claim after.fragment is some(written) and decoded(written) == value
 
-  escapes.decodes_back(value, kept_in_fragment)
+  escapes.fragment_decodes_back(value)
 }
 
 pub proof fn without_fragment_removes_only_the_fragment(link: Link) {
@@ -850,6 +847,6 @@ pub fn a_list_is_read_back(
 pub fn a_fragment_is_read_back(link: Link, value: Str) -> Text? {
   claim succeeds and result == value
 
-  proof escapes.decodes_back(value, kept_in_fragment)
+  proof escapes.fragment_decodes_back(value)
   link.fragment(value).read_fragment()
 }

@@ -1,12 +1,14 @@
 // Writes a named value as the percent-encoded pairs of a query.
 import ../proofs/escapes
-import ../spec/queries { form_decoded, is_for, key_of, params_of, value_of, without_blanks }
+import ../spec/queries {
+  are_pairs_for, form_decoded, is_pair, key_of, params_of, value_of, without_blanks,
+}
 import ../spec/spelling {
   flat_params, indexed_params, inner_key, is_field_name, is_writable, params_for, text_of,
 }
 import ./encoding { kept_in_query }
 import ./problem { Problem }
-import ./query { are_pairs, belongs_to, is_pair }
+import ./query { belongs_to }
 import ./value { Field, Record, Value }
 
 // How a list is written. The brackets, the space and the pipe are percent-encoded.
@@ -17,12 +19,6 @@ pub type ListStyle =
   | comma     // tag=a,b
   | space     // tag=a b
   | pipe      // tag=a|b
-
-// Whether each pair can stand in a query, isn't blank, and is for the key. `params_for` says what
-// they decode to.
-pub spec fn are_pairs_for(pairs: [[u8]], key: [u8]) -> Bool {
-  are_pairs(pairs) and every written in pairs { written.size > 0 and is_for(written, key) }
-}
 
 // `earlier` has the pairs that the query keeps.
 pub fn pairs_of(key: Str, value: Value, style: ListStyle, earlier: [Text]) -> List<Text>

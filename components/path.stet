@@ -7,8 +7,10 @@ import ../proofs/repairing
 import ../proofs/resolving
 import ../proofs/splitting
 import ../spec/finding { is_path_inside }
-import ../spec/paths { climbs, stays_inside }
-import ../spec/reader { decoded, is_dot_segment, is_undivided, pchar, segments_reached, unreserved }
+import ../spec/paths {
+  climbs, is_data, is_segment, plain_of, spelling_of, stays_inside, without_slash,
+}
+import ../spec/reader { decoded, is_dot_segment, is_undivided, segments_reached }
 import ../spec/tidiness { is_escaped }
 import ./encoding { kept_in_segment, kept_in_template }
 import ./problem { Problem }
@@ -18,24 +20,6 @@ import ./problem { Problem }
 pub type LinkPath { pub readonly segments: List<Text> }
   claim @segments.size > 0
   claim every segment in @segments { is_segment(segment) and is_escaped(segment) }
-
-pub spec fn is_segment(written: [u8]) -> Bool {
-  is_undivided(written) and not is_dot_segment(written)
-}
-
-// Whether the segment decodes to the text, and has nothing that a server would take for syntax.
-pub spec fn is_data(written: [u8], plain: [u8]) -> Bool {
-  url.is_safe_component(written) and decoded(written) == plain
-}
-
-// The segments that stay when another is appended.
-pub spec fn without_slash(segments: [[u8]]) -> [[u8]] {
-  if segments.last() is some(last) and last.size == 0 {
-    segments[..segments.size - 1]
-  } else {
-    segments
-  }
-}
 
 // Reads the path of a parsed URL, which is empty or begins with a slash.
 pub fn LinkPath.parse(written: Str) -> LinkPath {
@@ -96,18 +80,6 @@ pub fn LinkPath.add_segments(edit self, plains: [Text]) fails Problem {
 
 // A piece of a segment, which is either outside text or a template's own.
 pub data Piece { plain: Text, is_supplied: Bool }
-
-pub spec fn plain_of(pieces: [Piece]) -> [u8] { pieces.flat_map(piece => piece.plain.bytes) }
-
-// A template's own punctuation is written as it is, and none of a value's is.
-pub spec fn spelling_of(pieces: [Piece]) -> [u8] {
-  pieces.flat_map(
-    piece => piece.plain.bytes.percent_encoded(
-      if piece.is_supplied { unreserved } else { pchar },
-      false,
-    )
-  )
-}
 
 // Appends the pieces as one segment. It's checked as a whole, since two dots may be in two pieces.
 pub fn LinkPath.add_pieces(edit self, pieces: [Piece]) fails Problem {

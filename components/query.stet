@@ -5,7 +5,7 @@ import ../proofs/sorting
 import ../proofs/splitting
 import ../spec/order { are_in_key_order, ask_the_same }
 import ../spec/queries {
-  has_pair_for, is_for, key_of, other_pairs, pairs_for, place_of, without_blanks,
+  are_pairs, has_pair_for, is_for, is_in_place, key_of, other_pairs, pairs_for, without_blanks,
 }
 import ../spec/tidiness { has_only_url_bytes }
 
@@ -13,18 +13,6 @@ import ../spec/tidiness { has_only_url_bytes }
 // their spelling, since a signature may cover it. So a `?` with nothing after it is [""].
 pub type Query { pub readonly pairs: List<Text> }
   claim are_pairs(@pairs)
-
-pub spec fn is_pair(written: [u8]) -> Bool { not written.has('&') and has_only_url_bytes(written) }
-
-pub spec fn are_pairs(pairs: [[u8]]) -> Bool {
-  every pair in pairs { is_pair(pair) }
-}
-
-// Whether the name's pairs are together in `after`, where its first was in `before`, or else last.
-pub spec fn is_in_place(before: [[u8]], after: [[u8]], name: [u8]) -> Bool {
-  first = place_of(before, name)
-  after == before[..first] + pairs_for(after, name) + other_pairs(before[first..], name)
-}
 
 // What a reader should find after the `?`.
 pub spec fn Query.component(self) -> [u8]? {

@@ -1,70 +1,13 @@
 // Paths with named slots, such as `users/{user}/files/{name}.json`.
-import ../spec/paths { stays_inside }
-import ../spec/reader { decoded }
-import ./path { LinkPath, Piece, check_segment, plain_of, spelling_of, without_slash }
+import ../spec/paths { without_slash }
+import ../spec/templates { are_read_from, is_ready, is_written_as, pattern_of, with_value }
+import ./path { LinkPath, Piece, check_segment }
 import ./problem { Problem }
 
 // A path is split into segments before any slot is filled, so no value can add one.
 pub type Template { internal segments: List<List<Token>>, internal ends_with_slash: Bool }
 
 pub type Token = slot(name: Text) | piece(Piece)
-
-// How many segments the template adds to a path, counting an empty one for a slash at the end.
-pub spec fn Template.size(self) -> Int {
-  @segments.size + if @ends_with_slash { 1 } else { 0 }
-}
-
-// Each segment's tokens. A slash at the end isn't among them.
-pub spec fn tokens_of(template: Template) -> [[Token]] { template.segments }
-
-// The pieces of a segment whose slots are all filled.
-pub spec fn pieces_in(tokens: [Token]) -> [Piece] {
-  tokens.map(token => match token {
-    :slot(_) => Piece { plain: "", is_supplied: true }
-    :piece(piece) => piece
-  })
-}
-
-// Whether a segment has no open slot, and stays inside its folder.
-pub spec fn is_ready(tokens: [Token]) -> Bool {
-  (every token in tokens { token is :piece(_) }) and stays_inside(plain_of(pieces_in(tokens)))
-}
-
-// Whether the segment is written as its pieces are, and decodes to their texts.
-pub spec fn is_written_as(written: [u8], tokens: [Token]) -> Bool {
-  written == spelling_of(pieces_in(tokens)) and decoded(written) == plain_of(pieces_in(tokens))
-}
-
-// The tokens, with the value in place of each slot that has the name.
-pub spec fn with_value(tokens: [Token], name: Str, value: Str) -> [Token] {
-  tokens.map(token => if token == :slot(name) {
-    Token.piece(Piece { plain: value, is_supplied: true })
-  } else {
-    token
-  })
-}
-
-// Whether the tokens are those of a pattern's segment: a slot for each name in braces, and the
-// template's own text for all the rest.
-pub spec fn are_read_from(tokens: [Token], written: [u8]) -> Bool {
-  pattern_of(tokens) == written and every token in tokens { is_as_parsed(token) }
-}
-
-spec fn pattern_of(tokens: [Token]) -> [u8] { tokens.flat_map(token => source_of(token)) }
-
-spec fn source_of(token: Token) -> [u8] {
-  match token {
-    :slot(name) => "\{" + name.bytes + "}"
-    :piece(piece) => piece.plain.bytes
-  }
-}
-
-spec fn is_as_parsed(token: Token) -> Bool {
-  match token {
-    :slot(name) => not name.has('{') and not name.has('}')
-    :piece(piece) => not piece.is_supplied and not piece.plain.has('{') and not piece.plain.has('}')
-  }
-}
 
 // A `?` or a `#` would look like the end of the path, and a `%` like an escape, but they'd be
 // encoded as data.
@@ -191,4 +134,12 @@ fn filled_piece(token: Token) -> Piece fails Problem {
     :slot(name) => fail :unfilled_slot(name)
     :piece(piece) => piece
   }
+}
+
+// Lets spec/templates.stet see the field. As a method, it would make Token public too.
+pub spec fn segments_in(template: Template) -> [[Token]] { template.segments }
+
+// How many segments the template adds to a path, counting an empty one for a slash at the end.
+pub spec fn Template.size(self) -> Int {
+  @segments.size + if @ends_with_slash { 1 } else { 0 }
 }

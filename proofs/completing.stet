@@ -1,6 +1,6 @@
 // Lemmas about a reference that's been completed with the earlier parts of its page.
-import ../components/path { is_segment }
 import ../components/reference { Part }
+import ../spec/paths { is_segment }
 import ../spec/reader { Components, all_but_last, follow, recompose, split }
 import ../spec/tidiness { is_escaped, is_tidy }
 import ./repairing

@@ -1,11 +1,18 @@
 // Lemmas about percent-encoding.
 import url
+import ../components/encoding { kept_in_fragment }
 import ../spec/queries { form_decoded }
 import ../spec/reader { decoded }
 
 pub proof fn decodes_back(plain: [u8], kept: AsciiSet) {
   require not kept.has('%')
   claim decoded(plain.percent_encoded(kept, false)) == plain
+}
+
+pub proof fn fragment_decodes_back(plain: [u8]) {
+  claim decoded(plain.percent_encoded(kept_in_fragment, false)) == plain
+
+  decodes_back(plain, kept_in_fragment)
 }
 
 pub proof fn decodes_in_pieces(first: [u8], second: [u8]) {

@@ -1,7 +1,8 @@
 // Lemmas about the text of a segment whose slots are filled.
-import ../components/path { plain_of }
-import ../components/template { Token, pieces_in }
+import ../components/template { Token }
 import ../spec/filling { are_tokens_for, filled_text, fills_as, is_part_of, text_for }
+import ../spec/paths { plain_of }
+import ../spec/templates { pieces_in }
 
 pub spec fn fixed_text_of(tokens: [Token]) -> [u8] { plain_of(pieces_in(tokens)) }
 

@@ -1,8 +1,9 @@
 // Which paths a template can give, written from README.md. The claims use these definitions, and
 // the code doesn't.
-import ../components/path { without_slash }
-import ../components/template { Template, Token, tokens_of }
+import ../components/template { Template, Token }
+import ./paths { without_slash }
 import ./reader { decoded }
+import ./templates { tokens_of }
 
 pub spec fn is_ambiguous(template: Template) -> Bool {
   any tokens in tokens_of(template) { tokens.count(token => token is :slot(_)) > 1 }

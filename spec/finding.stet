@@ -2,10 +2,9 @@
 // definitions, and the code doesn't.
 import ../components/lookup { Pair }
 import ../components/pairs { ListStyle }
-import ../components/path { without_slash }
 import ../components/value { Value }
 import ./origins { port_reached }
-import ./paths { climbs }
+import ./paths { climbs, without_slash }
 import ./queries { Param }
 import ./reader { decoded, host_of, segments_of, split, user_of }
 import ./spelling { inner_key, separator_of }

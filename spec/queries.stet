@@ -1,6 +1,7 @@
 // How a server reads a query as a form's pairs, and which pairs this package counts as a name's.
 // RFC 3986 says neither. The claims use these definitions, and the code doesn't.
 import ./reader { split }
+import ./tidiness { has_only_url_bytes }
 
 // The pairs of a URL's query, still encoded. As in a form, an empty one doesn't count.
 pub spec fn pairs_in(address: [u8]) -> [[u8]] {
@@ -53,4 +54,22 @@ pub spec fn is_under(key: [u8], name: [u8]) -> Bool { key == name or key.starts_
 
 pub spec fn params_under(params: [Param], name: [u8]) -> [Param] {
   params.filter(param => is_under(param.key, name))
+}
+
+pub spec fn is_pair(written: [u8]) -> Bool { not written.has('&') and has_only_url_bytes(written) }
+
+pub spec fn are_pairs(pairs: [[u8]]) -> Bool {
+  every pair in pairs { is_pair(pair) }
+}
+
+// Whether each pair can stand in a query, isn't blank, and is for the key. `params_for` says what
+// they decode to.
+pub spec fn are_pairs_for(pairs: [[u8]], key: [u8]) -> Bool {
+  are_pairs(pairs) and every written in pairs { written.size > 0 and is_for(written, key) }
+}
+
+// Whether the name's pairs are together in `after`, where its first was in `before`, or else last.
+pub spec fn is_in_place(before: [[u8]], after: [[u8]], name: [u8]) -> Bool {
+  first = place_of(before, name)
+  after == before[..first] + pairs_for(after, name) + other_pairs(before[first..], name)
 }
