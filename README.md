@@ -222,7 +222,7 @@ refused.
 These hold for every link and every text, as a reader that follows RFC 3986 finds them in the
 output. proved.stet has the claims, spec/reader.stet has the reader, and spec/spelling.stet has the
 table of query values. spec/finding.stet and spec/filling.stet have the rules for reading and
-matching, and spec/order.stet has those for sorting.
+matching, and spec/sorting.stet has those for sorting.
 
 **Bases**
 - No link has the scheme `javascript`, `vbscript`, `data` or `file`, in any letter case, however it

@@ -16,7 +16,7 @@ import ./spec/filling {
 import ./spec/finding {
   are_texts_of, are_utf8, as_params, has_one_value, is_list, is_value_in, items_in, lies_inside,
 }
-import ./spec/order { are_in_key_order, ask_the_same }
+import ./spec/sorting as sorting_terms { are_in_key_order, ask_the_same }
 import ./spec/origins { implied_port, is_refused_scheme, port_reached }
 import ./spec/paths { climbs, is_data, plain_of, stays_inside, without_slash }
 import ./spec/queries {

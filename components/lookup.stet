@@ -1,5 +1,5 @@
 // Reads values back from the percent-encoded pairs of a query.
-import ../proofs/ordering { number_of }
+import ../proofs/ranking { number_of }
 import ../spec/finding {
   are_texts_of, are_utf8, as_params, has_one_value, index_of, is_item, is_list, is_value_in,
   items_in, rank_of,
@@ -110,14 +110,14 @@ fn indexed_texts(pairs: [Pair], name: Str) -> List<Text> fails Problem {
 
   prove every item in items { item.index == signed_decimal(number_of(item)) }
   prove every at in 1..items.size { number_of(items[at - 1]) < number_of(items[at]) } by {
-    ordering.numbers_sort_by_size_and_digits(number_of(items[at]), number_of(items[at - 1]))
+    ranking.numbers_sort_by_size_and_digits(number_of(items[at]), number_of(items[at - 1]))
   }
 
   prove every at, item in given {
     items.get(rank_of(as_params(pairs), name, index_of(pairs[at].key, name))) == some(item)
   } by {
-    ordering.sorts_to_its_rank(items, given, item)
-    ordering.ranks_agree(given, as_params(pairs), name, number_of(item))
+    ranking.sorts_to_its_rank(items, given, item)
+    ranking.ranks_agree(given, as_params(pairs), name, number_of(item))
   }
 
   items.map(item => item.text)

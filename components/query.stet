@@ -3,7 +3,7 @@ import ../proofs/repairing
 import ../proofs/sifting
 import ../proofs/sorting
 import ../proofs/splitting
-import ../spec/order { are_in_key_order, ask_the_same }
+import ../spec/sorting as sorting_terms { are_in_key_order, ask_the_same }
 import ../spec/queries {
   are_pairs, has_pair_for, is_for, is_in_place, key_of, other_pairs, pairs_for, without_blanks,
 }

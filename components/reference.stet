@@ -2,9 +2,9 @@
 import ../proofs/completing { first_part_of }
 import ../spec/reader { split }
 
-pub type Part = scheme | authority | rooted_path | relative_path | query | fragment_or_nothing
+pub type FirstPart = scheme | authority | rooted_path | relative_path | query | fragment_or_nothing
 
-pub fn first_part(reference: Str) -> Part {
+pub fn first_part(reference: Str) -> FirstPart {
   claim result == first_part_of(split(reference))
 
   before_fragment = reference.cut('#').0

@@ -1,5 +1,5 @@
 // Lemmas about a reference that's been completed with the earlier parts of its page.
-import ../components/reference { Part }
+import ../components/reference { FirstPart }
 import ../spec/paths { is_segment }
 import ../spec/reader { Components, all_but_last, follow, recompose, split }
 import ../spec/tidiness { is_escaped, is_tidy }
@@ -7,7 +7,7 @@ import ./repairing
 import ./splitting { is_unambiguous }
 import ./walking
 
-pub spec fn first_part_of(reference: Components) -> Part {
+pub spec fn first_part_of(reference: Components) -> FirstPart {
   if reference.scheme is not none { return :scheme }
   if reference.authority is not none { return :authority }
   if reference.path.starts_with("/") { return :rooted_path }

@@ -1,5 +1,5 @@
 // Lemmas about sorting a query's pairs by key.
-import ../spec/order { are_in_key_order, ask_the_same, has_smaller_key, pairs_with_key }
+import ../spec/sorting { are_in_key_order, ask_the_same, has_smaller_key, pairs_with_key }
 import ../spec/queries { key_of }
 
 pub proof fn has_one_sorted_order(a: [[u8]], b: [[u8]]) {

@@ -1,4 +1,4 @@
-// Lemmas about the order of indexed items.
+// Lemmas that say that sorting indexed items by their digits puts each at its rank.
 import ../components/lookup { Item }
 import ../spec/finding { index_of, rank_of }
 import ../spec/queries { Param }
