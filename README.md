@@ -220,9 +220,7 @@ refused.
 ## What's proved
 
 These hold for every link and every text, as a reader that follows RFC 3986 finds them in the
-output. proved.stet has the claims, spec/reader.stet has the reader, and spec/spelling.stet has the
-table of query values. spec/finding.stet and spec/filling.stet have the rules for reading and
-matching, and spec/sorting.stet has those for sorting.
+output. laws/ has the claims, with a file for each subject, and spec/ defines their terms.
 
 **Bases**
 - No link has the scheme `javascript`, `vbscript`, `data` or `file`, in any letter case, however it

@@ -3,10 +3,10 @@ import ../proofs/repairing
 import ../proofs/sifting
 import ../proofs/sorting
 import ../proofs/splitting
-import ../spec/sorting as sorting_terms { are_in_key_order, ask_the_same }
 import ../spec/queries {
   are_pairs, has_pair_for, is_for, is_in_place, key_of, other_pairs, pairs_for, without_blanks,
 }
+import ../spec/sorting as sorting_terms { are_in_key_order, ask_the_same }
 import ../spec/tidiness { has_only_url_bytes }
 
 // Each pair is percent-encoded, and is `key=value` or a bare `key`. Those of a parsed address keep

@@ -1,6 +1,6 @@
 // Lemmas about sorting a query's pairs by key.
-import ../spec/sorting { are_in_key_order, ask_the_same, has_smaller_key, pairs_with_key }
 import ../spec/queries { key_of }
+import ../spec/sorting { are_in_key_order, ask_the_same, has_smaller_key, pairs_with_key }
 
 pub proof fn has_one_sorted_order(a: [[u8]], b: [[u8]]) {
   require are_in_key_order(a), are_in_key_order(b), ask_the_same(a, b)

@@ -2,7 +2,9 @@
 // definitions, and the code doesn't.
 import url
 import ../components/path { Piece }
-import ./reader { decoded, is_dot_segment, is_undivided, pchar, unreserved }
+import ./reader {
+  Components, decoded, is_dot_segment, is_undivided, pchar, segments_of, split, unreserved,
+}
 
 // Whether a server could go up a folder, if it decodes a segment and then splits it at slashes,
 // backslashes and semicolons.
@@ -39,4 +41,25 @@ pub spec fn spelling_of(pieces: [Piece]) -> [u8] {
       false,
     )
   )
+}
+
+pub spec fn differs_only_in_path(before: [u8], after: [u8]) -> Bool {
+  split(after) == Components { ..split(before), path: split(after).path }
+}
+
+// `after` has the segments of `before`, and then so many more.
+pub spec fn adds_segments(before: [u8], after: [u8], count: Int) -> Bool {
+  kept = without_slash(segments_of(before))
+  differs_only_in_path(before, after)
+    and kept.is_prefix_of(segments_of(after))
+    and segments_of(after).size == kept.size + count
+}
+
+pub spec fn added_segments(before: [u8], after: [u8]) -> [[u8]] {
+  segments_of(after)[min(without_slash(segments_of(before)).size, segments_of(after).size)..]
+}
+
+// The decoded segments that a link keeps when more are appended.
+pub spec fn kept_plains(address: [u8]) -> [[u8]] {
+  without_slash(segments_of(address)).map(segment => decoded(segment))
 }

@@ -1,6 +1,6 @@
 // How a server reads a query as a form's pairs, and which pairs this package counts as a name's.
 // RFC 3986 says neither. The claims use these definitions, and the code doesn't.
-import ./reader { split }
+import ./reader { Components, split }
 import ./tidiness { has_only_url_bytes }
 
 // The pairs of a URL's query, still encoded. As in a form, an empty one doesn't count.
@@ -72,4 +72,13 @@ pub spec fn are_pairs_for(pairs: [[u8]], key: [u8]) -> Bool {
 pub spec fn is_in_place(before: [[u8]], after: [[u8]], name: [u8]) -> Bool {
   first = place_of(before, name)
   after == before[..first] + pairs_for(after, name) + other_pairs(before[first..], name)
+}
+
+pub spec fn differs_only_in_query(before: [u8], after: [u8]) -> Bool {
+  split(after) == Components { ..split(before), query: split(after).query }
+}
+
+// A bare `?` counts as a blank, and so does an `&` at either end or beside another.
+pub spec fn has_blank(address: [u8]) -> Bool {
+  split(address).query is some(query) and query.parts('&').has("")
 }

@@ -149,3 +149,7 @@ pub spec fn has_free_indexes(earlier: [[u8]], name: [u8], value: Value) -> Bool 
     }
   }
 }
+
+pub spec fn is_text(value: Value, expected: [u8]) -> Bool {
+  value is :text(text) and text == expected
+}

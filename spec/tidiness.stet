@@ -32,3 +32,6 @@ pub spec fn are_tidy_parts(parts: url.Parts) -> Bool {
     and has_only_url_bytes(parts.query else "")
     and is_escaped(parts.fragment else "")
 }
+
+// The address as the standard library reads it, once what a URL can't hold has been encoded.
+pub spec fn repaired(address: Str) -> [u8] { url.repair_spec(address.trim(), false, false) }
