@@ -168,7 +168,7 @@ pub fn Link.without(take self, name: Str) -> Link {
   self
 }
 
-pub fn Link.without_query(take self) -> Link { Link { ..self, query: Query.parse(none) } }
+pub fn Link.without_query(take self) -> Link { Link { ..self, query: Query.absent() } }
 
 // Sorts the query's pairs by their decoded keys, byte by byte, as for a cache key. Each pair keeps
 // its spelling, and a repeated key's pairs keep their order. Blanks, as in `a&&b`, are dropped, and

@@ -8,7 +8,7 @@ import ../spec/queries { pairs_for, params_of, without_blanks }
 import ./encoding { decode }
 import ./pairs { ListStyle }
 import ./problem { Problem }
-import ./query { belongs_to }
+import ./query { belongs_to, nonblank_pairs }
 import ./value { Value }
 
 // A pair after decoding. A bare key, as in `?draft`, has no value.
@@ -21,7 +21,7 @@ pub fn all_pairs(query: [Text]) -> List<Pair> fails Problem {
   claim succeeds == are_utf8(params)
   claim if succeeds { as_params(result) == params }
 
-  decode_pairs(query.filter(written => not written.is_empty()))
+  decode_pairs(nonblank_pairs(query))
 }
 
 pub fn one_value(query: [Text], name: Str) -> Value fails Problem {

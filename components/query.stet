@@ -22,11 +22,14 @@ pub spec fn Query.component(self) -> [u8]? {
   if @pairs.size == 0 { none } else { some(@pairs.join("&")) }
 }
 
+// The query of a link that has no `?`.
+pub fn Query.absent() -> Query { Query { pairs: [] } }
+
 pub fn Query.parse(written: Str?) -> Query {
   proved require has_only_url_bytes(written else "")
   claim result.component() == if written is some(text) { some(text.bytes) } else { none }
 
-  text = written else return Query { pairs: [] }
+  text = written else return Query.absent()
   proof parts_rejoin(text, text.bytes.parts('&'), "&")
   Query { pairs: text.split('&').map(pair => Text(pair)) }
 }
@@ -48,45 +51,45 @@ pub fn Query.replace(edit self, name: Str, take added: List<Text>) {
   claim other_pairs(without_blanks(@pairs), name) == other_pairs(without_blanks(old @pairs), name)
   claim pairs_for(without_blanks(@pairs), name) == old added
   claim if has_pair_for(without_blanks(old @pairs), name) { not @pairs.has("") }
+
+  // The empty name is left out, since its first pair may be a blank, and a blank has no place.
   claim if name != "" {
     is_in_place(without_blanks(old @pairs), without_blanks(@pairs), name)
   }
 
-  prove without_blanks(added) == added
   first = @pairs.find_where(pair => belongs_to(pair, name)) else {
-    proof sifting.sifts_apart(without_blanks(@pairs), added, [], name)
+    proof sifting.adds_a_new_name(@pairs, added, name)
     return @add(added)
   }
 
-  proof if name != "" { sifting.blanks_move_no_place(@pairs, first, name) }
-  proof sifting.sifts_in_any_order(@pairs[first..], name)
-  later = without_name(@pairs.split_off(first), name)
-  prove other_pairs(old @pairs, name) == @pairs + later
-  proof sifting.sifts_in_any_order(old @pairs, name)
-  proof sifting.sifts_apart(without_blanks(@pairs), added, without_blanks(later), name)
-  prove without_blanks(@pairs + added + later)
-    == without_blanks(@pairs) + added + without_blanks(later)
+  proof sifting.replaces_a_name(@pairs, first, added, name)
+  later = of_other_names(@pairs.split_off(first), name)
+
+  // None of the earlier pairs is the name's, so their keys needn't be decoded again.
+  @pairs.retain(is_nonblank)
   @pairs.append(added)
   @pairs.append(later)
-  @drop_blanks()
 }
 
-fn Query.drop_blanks(edit self) {
-  claim @pairs == without_blanks(old @pairs)
-  claim without_blanks(@pairs) == @pairs and not @pairs.has("")
-
-  @pairs.retain(pair => not pair.is_empty())
-}
-
-fn without_name(pairs: [Text], name: Str) -> List<Text> {
-  claim result == other_pairs(pairs, name)
+// Keeps the pairs that are neither the name's nor blank.
+fn of_other_names(take pairs: List<Text>, name: Str) -> List<Text> {
+  claim result == other_pairs(without_blanks(old pairs), name)
 
   var kept = List<Text>()
-  for pair in pairs {
-    if not belongs_to(pair, name) { kept.push(pair) }
+  for pair in take pairs {
+    if is_nonblank(pair) and not belongs_to(pair, name) { kept.push(pair) }
   }
 
   kept
+}
+
+// A blank is the empty text that `a&&b`, `a&` or a bare `?` leaves among a query's pairs.
+fn is_nonblank(pair: Text) -> Bool { not pair.is_empty() }
+
+pub fn nonblank_pairs(pairs: [Text]) -> List<Text> {
+  claim result == without_blanks(pairs)
+
+  pairs.filter(is_nonblank)
 }
 
 // Drops the blanks, and sorts the pairs by key. Values aren't compared and the sort is stable,
@@ -96,9 +99,8 @@ pub fn Query.sorted(self) -> Query {
   claim are_in_key_order(result.pairs) and without_blanks(result.pairs) == result.pairs
   claim ask_the_same(result.pairs, without_blanks(@pairs))
 
-  var pairs = @pairs.filter(pair => not pair.is_empty())
+  var pairs = nonblank_pairs(@pairs)
   spec given = pairs
-  prove given == without_blanks(@pairs)
   pairs.sort_by(pair => decoded_key(pair))
   proof sorting.a_stable_sort_asks_the_same(pairs, given)
   Query { pairs }
