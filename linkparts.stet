@@ -6,11 +6,10 @@ must only panic explicitly
 
 import url
 import ./components/encoding { decode, kept_in_fragment }
-import ./components/indexes { check_indexes }
 import ./components/lookup
 import ./components/matching { check_unambiguous, slot_values }
 import ./components/origin { Origin, check_scheme }
-import ./components/pairs
+import ./components/pairs { pairs_of }
 import ./components/path { LinkPath }
 import ./components/problem
 import ./components/query { Query }
@@ -24,11 +23,10 @@ import ./proofs/shortness
 import ./proofs/splitting
 import ./proofs/walking
 import ./spec/origins { has_refused_scheme }
-import ./spec/queries { are_pairs_for, pairs_in, params_of, without_blanks }
+import ./spec/queries { pairs_in, without_blanks }
 import ./spec/reader {
   Components, decoded, follow, recompose, segments_of, segments_reached, split,
 }
-import ./spec/spelling { has_free_indexes, is_writable, params_for }
 import ./spec/tidiness { is_escaped, is_tidy }
 
 pub type Problem = problem.Problem
@@ -128,7 +126,7 @@ pub fn Link.trailing_slash(take self) -> Link {
 // had a pair, the query's blanks are dropped as `without` does it.
 pub fn Link.set(take self, name: Str, value: any QueryValue, style: ListStyle = :repeat) -> Link
     fails Problem {
-  @query.replace(name, new_pairs([], name, value.query_value(), style))
+  @query.replace(name, pairs_of(name, value.query_value(), style, []))
   self
 }
 
@@ -139,26 +137,8 @@ pub fn Link.set(take self, name: Str, value: any QueryValue, style: ListStyle = 
 // or if another part of the value writes one.
 pub fn Link.add(take self, name: Str, value: any QueryValue, style: ListStyle = :repeat) -> Link
     fails Problem {
-  @query.add(new_pairs(@query.pairs, name, value.query_value(), style))
+  @query.add(pairs_of(name, value.query_value(), style, @query.pairs))
   self
-}
-
-// The pairs for a value that has to share the query with the earlier ones.
-fn new_pairs(earlier: [Text], name: Str, value: Value, style: ListStyle) -> List<Text>
-    fails Problem {
-  claim if succeeds { are_pairs_for(result, name) }
-  claim if succeeds {
-    params_of(result) == params_for(name, value, style, without_blanks(earlier))
-  }
-
-  claim succeeds
-    == (name != ""
-      and is_writable(value, style)
-      and (style != :indexed or has_free_indexes(without_blanks(earlier), name, value)))
-
-  written = pairs.pairs_of(name, value, style, earlier)
-  if style == :indexed { check_indexes(earlier, name, value) }
-  written
 }
 
 // Removes all of a name's values from the query, including parts such as `name[0]`. If it had

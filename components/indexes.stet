@@ -12,13 +12,13 @@ import ./value { Value }
 
 // Fails if one of the value's items has the key of another item, of a field such as a Map's key 0,
 // or of one of the earlier pairs.
-pub fn check_indexes(earlier: [Text], name: Str, value: Value) fails Problem {
+pub fn check_indexes(name: Str, value: Value, earlier: [Text]) fails Problem {
   proved require is_writable(value, :indexed)
-  claim succeeds == has_free_indexes(without_blanks(earlier), name, value)
+  claim succeeds == has_free_indexes(name, value, without_blanks(earlier))
 
   var item_keys = List<Text>(), field_keys = List<Text>()
   _ = add_keys(edit item_keys, edit field_keys, name, value)
-  proof indexing.keys_decide(without_blanks(earlier), name, value)
+  proof indexing.keys_decide(name, value, without_blanks(earlier))
   if item_keys.is_empty() { return }
 
   proof nesting.parts_are_inside(name, value)

@@ -4,9 +4,11 @@ import ../spec/queries {
   are_pairs_for, form_decoded, is_pair, key_of, params_of, value_of, without_blanks,
 }
 import ../spec/spelling {
-  flat_params, indexed_params, inner_key, is_field_name, is_writable, params_for, text_of,
+  flat_params, has_free_indexes, indexed_params, inner_key, is_field_name, is_writable, params_for,
+  text_of,
 }
 import ./encoding { kept_in_query }
+import ./indexes { check_indexes }
 import ./problem { Problem }
 import ./query { belongs_to }
 import ./value { Field, Record, Value }
@@ -20,8 +22,28 @@ pub type ListStyle =
   | space     // tag=a b
   | pipe      // tag=a|b
 
-// `earlier` has the pairs that the query keeps.
-pub fn pairs_of(key: Str, value: Value, style: ListStyle, earlier: [Text]) -> List<Text>
+// The pairs for a value that has to share the query with the earlier ones. Fails if the style can't
+// write the value, or if an item's index is in use.
+pub fn pairs_of(name: Str, value: Value, style: ListStyle, earlier: [Text]) -> List<Text>
+    fails Problem {
+  claim if succeeds { are_pairs_for(result, name) }
+  claim if succeeds {
+    params_of(result) == params_for(name, value, style, without_blanks(earlier))
+  }
+
+  claim succeeds
+    == (name != ""
+      and is_writable(value, style)
+      and (style != :indexed or has_free_indexes(name, value, without_blanks(earlier))))
+
+  written = unchecked_pairs(name, value, style, earlier)
+  if style == :indexed { check_indexes(name, value, earlier) }
+  written
+}
+
+// Writes a value or one of its parts. Only the whole value shows whether an index is used twice, so
+// `pairs_of` checks that.
+fn unchecked_pairs(key: Str, value: Value, style: ListStyle, earlier: [Text]) -> List<Text>
     fails Problem {
   claim if succeeds { are_pairs_for(result, key) }
   claim if succeeds {
@@ -68,7 +90,7 @@ fn field_pairs(key: Str, fields: [Field], style: ListStyle, earlier: [Text]) -> 
       fail :invalid_field_name(key)
     }
 
-    pairs.append(pairs_of("{key}[{field.name}]", field.value, style, earlier))
+    pairs.append(unchecked_pairs("{key}[{field.name}]", field.value, style, earlier))
   }
 
   pairs
@@ -104,7 +126,10 @@ fn indexed_pairs(key: Str, items: [Value]) -> List<Text> fails Problem {
   claim succeeds == every item in items { is_writable(item, :indexed) }
 
   var pairs = List<Text>()
-  for index, item in items { pairs.append(pairs_of("{key}[{index}]", item, :indexed, [])) }
+  for index, item in items {
+    pairs.append(unchecked_pairs("{key}[{index}]", item, :indexed, []))
+  }
+
   pairs
 }
 

@@ -89,9 +89,9 @@ pub fn only_what_would_be_lost_is_refused(
 ) -> (Bool, Bool) {
   spec can_write = name != "" and is_writable(value, style)
 
-  claim result.0 == (can_write and (style != :indexed or has_free_indexes([], name, value)))
+  claim result.0 == (can_write and (style != :indexed or has_free_indexes(name, value, [])))
   claim result.1
-    == (can_write and (style != :indexed or has_free_indexes(pairs_in(link.text()), name, value)))
+    == (can_write and (style != :indexed or has_free_indexes(name, value, pairs_in(link.text()))))
 
   after_set = some(link.set(name, value, style)) catch _ { none }
   after_add = some(link.add(name, value, style)) catch _ { none }

@@ -30,13 +30,13 @@ spec fn params_at(parts: [Part], key: [u8]) -> [Param] {
   })
 }
 
-pub proof fn keys_decide(earlier: [[u8]], name: [u8], value: Value) {
+pub proof fn keys_decide(name: [u8], value: Value, earlier: [[u8]]) {
   require is_writable(value, :indexed)
 
   spec parts = parts_in(name, value)
   spec item_keys = keys_of(parts, true)
 
-  claim has_free_indexes(earlier, name, value)
+  claim has_free_indexes(name, value, earlier)
     == (item_keys.all_distinct(key => key) and every key in item_keys {
       not keys_of(parts, false).has(key) and not has_pair_for(earlier, key)
     })

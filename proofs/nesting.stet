@@ -224,7 +224,7 @@ pub proof fn added_item_is_alone(
   value: Value,
   item: Part,
 ) {
-  require parts_in(name, value).has(item), item.is_item, has_free_indexes(earlier, name, value)
+  require parts_in(name, value).has(item), item.is_item, has_free_indexes(name, value, earlier)
   require params_of(added) == params_for(name, value, :indexed, earlier)
   claim params_under(params_of(earlier), item.key) == []
   claim has_its_key_to_itself(item, params_of(earlier + added))
@@ -234,7 +234,7 @@ pub proof fn added_item_is_alone(
 }
 
 pub proof fn set_item_is_alone(pairs: [[u8]], name: [u8], value: Value, item: Part) {
-  require parts_in(name, value).has(item), item.is_item, has_free_indexes([], name, value)
+  require parts_in(name, value).has(item), item.is_item, has_free_indexes(name, value, [])
   require params_of(pairs_for(pairs, name)) == params_for(name, value, :indexed, [])
   claim has_its_key_to_itself(item, params_of(pairs))
 

@@ -141,7 +141,7 @@ pub spec fn has_its_key_to_itself(part: Part, params: [Param]) -> Bool {
 }
 
 // Whether each of the value's items would have its key to itself, after the earlier pairs.
-pub spec fn has_free_indexes(earlier: [[u8]], name: [u8], value: Value) -> Bool {
+pub spec fn has_free_indexes(name: [u8], value: Value, earlier: [[u8]]) -> Bool {
   every part in parts_in(name, value) {
     if part.is_item {
       not has_pair_for(earlier, part.key)
