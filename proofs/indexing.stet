@@ -10,15 +10,13 @@ import ./nesting { only_absent_has_no_pair, parts_are_inside, stay_under_their_k
 // Whether the key's last name ends in a digit, as an index does.
 pub spec fn is_numbered(key: [u8]) -> Bool { key.size >= 2 and key[key.size - 2] is '0'..='9' }
 
-// The keys of the items, or else those of the fields that could be taken for one.
-pub spec fn keys_of(parts: [Part], of_items: Bool) -> [[u8]] {
-  parts
-    .filter(part => if of_items {
-      part.is_item
-    } else {
-      not part.is_item and is_numbered(part.key)
-    })
-    .map(part => part.key)
+pub spec fn item_keys_of(parts: [Part]) -> [[u8]] {
+  parts.filter(part => part.is_item).map(part => part.key)
+}
+
+// The keys of the fields that could be taken for an item.
+pub spec fn numbered_field_keys_of(parts: [Part]) -> [[u8]] {
+  parts.filter(part => not part.is_item and is_numbered(part.key)).map(part => part.key)
 }
 
 // The pairs of the parts that have this key.
@@ -34,11 +32,11 @@ pub proof fn keys_decide(name: [u8], value: Value, earlier: [[u8]]) {
   require is_writable(value, :indexed)
 
   spec parts = parts_in(name, value)
-  spec item_keys = keys_of(parts, true)
+  spec item_keys = item_keys_of(parts)
 
   claim has_free_indexes(name, value, earlier)
     == (item_keys.all_distinct(key => key) and every key in item_keys {
-      not keys_of(parts, false).has(key) and not has_pair_for(earlier, key)
+      not numbered_field_keys_of(parts).has(key) and not has_pair_for(earlier, key)
     })
 
   parts_are_inside(name, value)
@@ -204,15 +202,15 @@ proof fn counted_once(parts: [Part]) {
     if part.is_item { is_numbered(part.key) }
   }
 
-  spec item_keys = keys_of(parts, true)
+  spec item_keys = item_keys_of(parts)
 
   claim (every part in parts {
     if part.is_item { parts.count(other => other.key == part.key) == 1 }
   })
     == (item_keys.all_distinct(key => key)
-      and every key in item_keys { not keys_of(parts, false).has(key) })
+      and every key in item_keys { not numbered_field_keys_of(parts).has(key) })
 
-  spec field_keys = keys_of(parts, false)
+  spec field_keys = numbered_field_keys_of(parts)
   distinct_if_counted_once(item_keys)
   prove every part in parts {
     if part.is_item { item_keys.has(part.key) }
@@ -230,8 +228,8 @@ proof fn counts_add_up(parts: [Part], key: [u8]) {
   require is_numbered(key)
   decreases parts.size
   claim parts.count(part => part.key == key)
-    == keys_of(parts, true).count(other => other == key)
-      + keys_of(parts, false).count(other => other == key)
+    == item_keys_of(parts).count(other => other == key)
+      + numbered_field_keys_of(parts).count(other => other == key)
 
   if parts.size > 0 { counts_add_up(parts[..parts.size - 1], key) }
 }
