@@ -1,11 +1,19 @@
 # linkparts
 
-A Stet package that builds URLs from their parts. Start from a base, append segments, fill named
-slots and set query values. Each part is encoded by its own rules, and the result is written as an
-absolute URL or as the shortest relative link from a page. The links that come back can be followed
-and read.
+This is a Stet package that builds URLs from their parts. API clients and site generators break when
+they glue addresses together from strings, since a `/`, an `&` or a `..` in a value changes where
+the address leads. With this package you start from a base, append path segments, fill named slots
+and set query values, and each part is encoded by its own rules. You can write the result as a whole
+URL, or as the shortest relative link from a page. You can also follow and read the links that a
+server sends back.
 
-Add it to a program with `stet add PATH/TO/THIS/FOLDER web/linkparts`, and then:
+Add it to a program with `stet add PATH/TO/THIS/FOLDER web/linkparts`. Read [Limits](#limits) before
+you log a link or build one from outside data. This page ends with
+[what's proved](#whats-proved) and [what's only tested](#whats-only-tested).
+
+## Building a link
+
+This program builds a link to an API, and then a relative link from one page of a site to another.
 
 ```stet
 import web/linkparts { Link, Template }
@@ -17,30 +25,40 @@ fn main() {
     .set("labels", ["bug", "to do"], :comma)
     .set("page", 2)
 
-  // https://api.example.com/v2/repos/ann/tea%2Fcake/issues?labels=bug,to%20do&page=2
   Console.print(link.text())
 
   docs = Link.parse("https://example.com/docs")
   page = docs.segments(["setup", "linux.html"])
-
-  // ../faq.html#first%20steps
-  Console.print(docs.segment("faq.html").fragment("first steps").relative_to(page))
+  target = docs.segment("faq.html").fragment("first steps")
+  Console.print(target.relative_to(page))
 }
 ```
 
-demo/main.stet is a longer example. Write a template between backticks, so that its braces aren't
-interpolated. Bases and templates are trusted, so pass outside data through the other calls.
+It prints these two lines, which test/readme.sh checks.
 
-The package doesn't guard against a proxy that decodes a path and then parses it again as a URL. The
-segments `..?x`, `..#x`, `/` and `./` are accepted and encoded, and such a proxy would climb on the
-first two, and take the last two for the folder itself.
+```text
+https://api.example.com/v2/repos/ann/tea%2Fcake/issues?labels=bug,to%20do&page=2
+../faq.html#first%20steps
+```
 
-## Putting links in a page
+`Link.parse` reads the base, and drops its default port. `segment` and `segments` add to the path,
+and so does `append`, once `fill` has given each of a template's slots its value. A value stays
+inside its segment, so the slash in `tea/cake` is encoded. `set` gives a name its value in the
+query, and `text` returns the whole URL.
 
-**Stet's `Html` turns an address that begins with `//` into `about:invalid`, with no warning.** The
-shortest link to another host or port is one, such as `//cdn.example.com/logo.svg`. So a site
-generator writes the whole URL there, and the shortest link elsewhere. tests/site.tests runs this
-code.
+Write a template between backticks, so that its braces aren't interpolated. Bases and templates are
+trusted, so pass outside data through the other calls. Each call returns a new value, so a base or a
+template can be used again. A call that's refused fails with a `Problem`, which prints as a
+sentence. demo/main.stet is a longer example.
+
+## Making a relative link
+
+`target.relative_to(page)` returns the shortest reference that leads from the page to exactly the
+target, as the program above shows. Depending on where the two are, that may be `../a`, `/a`, `?q`,
+`#top`, `//host/a`, the whole URL, or an empty text for the page itself.
+
+Stet's `Html` doesn't accept an address that begins with `//`. So a site generator writes the whole
+URL in that case, and the shortest link otherwise. tests/site.tests runs this code.
 
 ```stet
 import markup
@@ -57,86 +75,7 @@ fn header(page: Link, logo: Link, menu: [(Text, Link)]) -> Html {
 }
 ```
 
-`Html` also turns down a whole URL that has a user, or a scheme such as `ftp` or `app`. To allow
-such a scheme, see `stet doc safe_href`.
-
-## Following links
-
-A client that pages through an API follows each next link inside the API's base, so its token goes
-nowhere else. It stops at a next link that's absent or empty. tests/paging.tests runs this code. If
-the server might never stop, limit the pages too.
-
-```stet
-data Page { items: List<Text>, next: Text? }
-
-// `get` sends the client's token with each request.
-fn all_issues(api: Link, get: fn(Link) -> Page) -> List<Text> {
-  var link = api.segment("issues"), issues = List<Text>()
-  loop {
-    page = get(link)
-    issues.extend(page.items)
-    next = page.next else return issues          // Such as ?page=3.
-    if next.trim().is_empty() { return issues }  // That would lead to this page again.
-    link = link.follow_inside(next, api)
-  }
-}
-
-// Reads the id from a response's Location, such as /v2/users/7.
-fn user_id(api: Link, request: Link, location: Str) -> Text? {
-  link = request.follow_inside(location, api)
-  slots = try link.match_template(api, Template.parse(`users/{id}`))
-  slots["id"]
-}
-```
-
-**Following without a base can lead anywhere.** `follow` goes wherever the reference says, as
-`//evil.example` or `/admin` does, so use `follow_inside` for any request that carries a secret.
-
-The schemes `javascript`, `vbscript`, `data` and `file` are refused, in any letter case, both as a
-base and when following. The problem is `:refused_scheme`, whether or not there's a host. **Another
-scheme may open an app,** as `app://h/a` does, so check `scheme()` before you show a link that came
-from outside. **A link's text still has to be escaped in a page,** since it can hold `'` and `&`.
-`Html` does that for you.
-
-A link is *inside* a base if all of these hold. Queries and fragments don't count.
-- It has the base's scheme, host and port, and either no user or the base's.
-- Its path begins with the base's segments, each compared after decoding. The base's trailing slash
-  makes no difference.
-- No later segment, once decoded, has `..` as a whole part, as `..%2Fadmin` and `..;` do.
-
-## Making a cache key
-
-`sort_query` returns the link with its query sorted, so it no longer matters in which order the keys
-were put in. tests/caching.tests runs this code.
-
-```stet
-// A fragment is never sent to the server, so it's no part of the key.
-fn cache_key(link: Link) -> Text { link.without_fragment().sort_query().text() }
-
-test "a page has one cache key, however its link was made" {
-  asked = Link.parse("https://api.example.com/issues").set("state", "open").set("page", 2)
-  next = asked.follow("?page=2&state=open#top")
-  expect cache_key(asked) == "https://api.example.com/issues?page=2&state=open"
-  expect cache_key(next) == cache_key(asked)
-}
-```
-
-- Keys are decoded once, with `+` as a space, and compared byte by byte. So `B` is before `a`, `a`
-  before `a-b`, and `a10` before `a2`. An item or a field goes by its full key, such as `page[size]`.
-- **Two spellings of a pair still give two cache keys,** as `q=a+b` and `q=a%20b` do, since each
-  pair keeps its spelling.
-- A repeated key's pairs keep their order, since they're a list. So `sort=name&sort=age` and
-  `sort=age&sort=name` give two cache keys too.
-- Blanks, as in `a&&b`, are dropped. If no pair is left, so is the `?`.
-- What's set or added afterward goes where it would on any link, so sort last.
-
-Don't sort for a server that gives a meaning to the order of different keys, as one does if it
-groups `u[][id]=1&u[][name]=a&u[][id]=2` into records.
-
 ## Calls
-
-Each call returns a new value, so a base or a template can be used again. A call that's refused
-fails with a `Problem`, which prints as a sentence.
 
 | Call | What it does |
 |-|-|
@@ -151,7 +90,7 @@ fails with a `Problem`, which prints as a sentence.
 | `fragment(value)` | Sets the part after `#`. |
 | `without(name)`, `without_query()`, `without_fragment()` | Removes that part. |
 | `text()` | Returns the absolute URL. |
-| `relative_to(page)` | Returns the shortest reference from a page: `../a`, `/a`, `?q`, `#top`, `//host/a`, the whole URL, or an empty text for the page itself. |
+| `relative_to(page)` | Returns the shortest reference that leads from the page to the link. |
 | `follow(reference)` | Returns the link that RFC 3986 resolves a reference to, repaired and refused as a base is. It refuses one that begins with `///`. |
 | `is_inside(base)`, `follow_inside(reference, base)` | Tells whether a link is inside a base, and follows a reference only if the result is. |
 | `scheme()`, `host()`, `port()` | Returns that part. The port is none if the link names none. |
@@ -162,7 +101,9 @@ fails with a `Problem`, which prints as a sentence.
 
 ## Query values
 
-Brackets, spaces and pipes are shown here as a server sees them, after decoding.
+`set` and `add` take a text, a number, a Bool, an optional, a list or a record, and the style says
+how a list is written. Brackets, spaces and pipes are shown here as a server sees them, after
+decoding.
 
 | Value of `t` | Style | Query |
 |-|-|-|
@@ -192,9 +133,6 @@ use if the query already has a pair under the item's key, or if another part of 
 writes one, as a Map's key 0 can in a field that's given twice. What's absent uses no index. A later
 call may still add a field or a name such as `t[0][n]`, to extend that item.
 
-`add` writes the style that it's given, even beside another. Adding `["c"]` to `t=a,b` gives
-`t=a,b&t=c`, of which some servers keep only the last.
-
 When `set` or `without` finds at least one pair of its name, it also drops all of the query's
 blanks, as in `a&&b`, and the `?` if no pair is left. So `list?page=2&` without `page` is `list`.
 The other pairs keep their order and spelling. When it finds none, and in every `add`, blanks stay,
@@ -202,6 +140,45 @@ though a `?` or `&` at the very end serves as the separator for a new pair.
 
 Pass a date or a decimal as text, or give a type of your own a `QueryValue` line, as
 tests/records.tests does.
+
+## Following links
+
+`follow` returns the link that a reference leads to, and `follow_inside` refuses one outside a base.
+A client that pages through an API follows each next link inside the API's base, so its token goes
+nowhere else. It stops at a next link that's absent or empty. tests/paging.tests runs this code. If
+the server might never stop, limit the pages too.
+
+```stet
+data Page { items: List<Text>, next: Text? }
+
+// `get` sends the client's token with each request.
+fn all_issues(api: Link, get: fn(Link) -> Page) -> List<Text> {
+  var link = api.segment("issues"), issues = List<Text>()
+  loop {
+    page = get(link)
+    issues.extend(page.items)
+    next = page.next else return issues          // Such as ?page=3.
+    if next.trim().is_empty() { return issues }  // That would lead to this page again.
+    link = link.follow_inside(next, api)
+  }
+}
+
+// Reads the id from a response's Location, such as /v2/users/7.
+fn user_id(api: Link, request: Link, location: Str) -> Text? {
+  link = request.follow_inside(location, api)
+  slots = try link.match_template(api, Template.parse(`users/{id}`))
+  slots["id"]
+}
+```
+
+The schemes `javascript`, `vbscript`, `data` and `file` are refused, in any letter case, both as a
+base and when following. The problem is `:refused_scheme`, whether or not there's a host.
+
+A link is *inside* a base if all of these hold. Queries and fragments don't count.
+- It has the base's scheme, host and port, and either no user or the base's.
+- Its path begins with the base's segments, each compared after decoding. The base's trailing slash
+  makes no difference.
+- No later segment, once decoded, has `..` as a whole part, as `..%2Fadmin` and `..;` do.
 
 ## Reading
 
@@ -217,10 +194,85 @@ split each of the name's values after decoding. Indexed items come in their inde
 order, with gaps closed. An index is digits with no leading zero, of any size, and a repeated one is
 refused.
 
+## Making a cache key
+
+`sort_query` returns the link with its query sorted, so it no longer matters in which order the keys
+were put in. tests/caching.tests runs this code.
+
+```stet
+// A fragment is never sent to the server, so it's no part of the key.
+fn cache_key(link: Link) -> Text { link.without_fragment().sort_query().text() }
+
+test "a page has one cache key, however its link was made" {
+  asked = Link.parse("https://api.example.com/issues").set("state", "open").set("page", 2)
+  next = asked.follow("?page=2&state=open#top")
+  expect cache_key(asked) == "https://api.example.com/issues?page=2&state=open"
+  expect cache_key(next) == cache_key(asked)
+}
+```
+
+Keys are decoded once, with `+` as a space, and compared byte by byte. So `B` is before `a`, `a` is
+before `a-b`, and `a10` is before `a2`. An item or a field goes by its full key, such as
+`page[size]`. A repeated key's pairs keep their order, since they're a list, so `sort=name&sort=age`
+and `sort=age&sort=name` give two cache keys. Blanks, as in `a&&b`, are dropped, and so is the `?`
+if no pair is left. What's set or added afterward goes where it would on any link, so sort last.
+
+## Limits
+
+**Secrets and outside links**
+- A link that's printed or logged shows its whole text, with its password and any tokens.
+- `follow` goes wherever the reference says, as `//evil.example` or `/admin` does. Use
+  `follow_inside` for any request that carries a secret.
+- A scheme that isn't refused may still open an app, as `app://h/a` does. Check `scheme()` before
+  you show a link that came from outside.
+
+**Paths**
+- The package doesn't guard against a proxy that decodes a path and then parses it again as a URL.
+  The segments `..?x`, `..#x`, `/` and `./` are accepted and encoded. Such a proxy would climb on
+  the first two, and take the last two for the folder itself. There, even a link that's inside a
+  base can climb out, as `/v2/.%09./admin` can.
+- The segments `;x` and `.;x` are accepted and encoded too, though some servers take them for the
+  folder itself.
+- A file name that isn't UTF-8 is accepted as a segment, but it gives a link that names no file,
+  since Stet puts a stand-in in place of each bad byte.
+- A value is written as it prints, so an id that prints as a `LogLine` may get quotes.
+
+**Pages and clients**
+- Stet's `Html` turns an address that begins with `//` into `about:invalid`, with no warning. The
+  shortest link to another host or port is one, such as `//cdn.example.com/logo.svg`.
+- `Html` does the same to a whole URL that has a user, or a scheme such as `ftp` or `app`, and the
+  site generator above doesn't get around that. To allow such a scheme, see `stet doc safe_href`.
+- A link's text can hold `'` and `&`, so it still has to be escaped in a page. `Html` does that.
+- Some clients don't follow RFC 3986, and take a relative link such as `?a=1` or `#top` to the wrong
+  page. So the whole URL is safer to give to a program.
+
+**Queries and cache keys**
+- An empty list is a bare name, as in `?tags`, which some servers read as one empty item.
+- `add` writes the style that it's given, even beside another. Adding `["c"]` to `t=a,b` gives
+  `t=a,b&t=c`, of which some servers keep only the last.
+- Don't sort for a server that gives a meaning to the order of different keys. Sorting gives
+  `s[name]=asc&s[age]=desc` and its reverse one cache key, and puts `t[10]` before `t[1]`. It also
+  pulls apart `u[][id]=1&u[][name]=a&u[][id]=2`, which some servers group into records.
+- Two spellings of a pair still give two cache keys, as `q=a+b` and `q=a%20b` do, since each pair
+  keeps its spelling.
+
+**Large inputs**
+- `set` reads the whole query, and so does `add` of an indexed list, so 10,000 such calls take about
+  a second. For more values than that, use a plain `add` or one list. `add` also searches the query
+  once for each empty list or record that it's given, even as a field, at about the same cost.
+- An indexed `add` of a record's list takes seconds for 10,000 items, if the query already has as
+  many pairs under that name.
+- An `add` with a `catch` in a loop copies the link each time, so it's slow for thousands of values.
+- Following, sorting, reading and matching each take under a second for a million segments, pairs or
+  slots. Each read of a name searches the whole query, so use `read_pairs` for thousands of names.
+- A value's depth has no limit. Writing one recurses, and takes memory by the square of its depth,
+  about 200 MB at 10,000 levels. So limit the depth of a value that's made from outside data.
+
 ## What's proved
 
-These hold for every link and every text, as a reader that follows RFC 3986 finds them in the
-output. laws/ has the claims, with a file for each subject, and spec/ defines their terms.
+Stet's compiler proves the rules below for every input, and not just for examples. A rule about a
+link is about its text, as a server that follows RFC 3986 reads it. laws/ has the claims, with a
+file for each subject, and spec/ defines their terms.
 
 **Bases**
 - No link has the scheme `javascript`, `vbscript`, `data` or `file`, in any letter case, however it
@@ -301,40 +353,29 @@ output. laws/ has the claims, with a file for each subject, and spec/ defines th
 
 No call panics by reading past the end of a text or a list.
 
-## Where the proofs stop
-
+**Where the proofs stop**
 - They start from the text that a segment, a slot's value or a fragment prints as, and from the
-  `Value` that a type of your own gives. What `read_value` returns prints as `text("7")` or
-  `absent`, so take its text out before you put it in a path.
-- They don't cover a proxy that decodes a path and then parses it again as a URL. There, even a link
-  that's inside a base can climb out, as `/v2/.%09./admin` can.
+  `Value` that a type of your own gives.
 - They rely on the standard library's claims about splitting an address, percent-encoding and
   sorting.
 - They're about calls that return, and not about time or memory.
 
 ## What's only tested
 
-- Which addresses, references and patterns are accepted, so also that `///` is refused.
-- That a server that decodes a path, splits it at backslashes and drops what follows a semicolon
-  stays under the base's path for a link that's inside.
-- That this package's own reads return a record's fields, and texts that were given to `add`.
-- Which characters a query or a fragment leaves unencoded, apart from those that would change what
-  it decodes to.
-- That `add`, and `set` of a new name, keep the query's blanks and make no new one.
-- Turning floats, arrays and Maps into values. Optionals and lists are proved only for `Text?` and
-  `List<Value>`, though other kinds of them run the same code.
-- Which of two equally short relative links is chosen.
-- That `segments` doesn't compile with one text in place of a list.
-- Which `Problem` a refusal gives, other than for a base's scheme, and that its message repeats
-  no address, reference or value.
-- That the proofs' reader agrees with the standard library's `url.resolve`.
+Tests check these on chosen and generated inputs, but no proof covers them.
 
-## Large inputs
-
-- `set` reads the whole query, and so does `add` of an indexed list, so 10,000 such calls take about
-  a second. For more values than that, use a plain `add` or one list. `add` also searches the query
-  once for each empty list or record that it's given, even as a field, at about the same cost.
-- Following, sorting, reading and matching each take under a second for a million segments, pairs or
-  slots. Each read of a name searches the whole query, so use `read_pairs` for thousands of names.
-- Writing a value takes memory by the square of its depth, about 200 MB at 10,000 levels, and it
-  recurses. Limit the depth of a value that's made from outside data.
+- The right addresses, references and patterns are accepted, and `///` is refused.
+- `follow` accepts every relative link on the page that it was made for.
+- A link that's inside a base stays under the base's path, even for a server that decodes a path,
+  splits it at backslashes and drops what follows a semicolon.
+- This package's own reads return a record's fields, and texts that were given to `add`.
+- A query and a fragment leave just the characters in NOTES.md unencoded. The proofs only cover
+  those that would change what they decode to.
+- `add`, and `set` of a new name, keep the query's blanks and make no new one.
+- Floats, arrays and Maps become the right values. Optionals and lists are proved only for `Text?`
+  and `List<Value>`, though other kinds of them run the same code.
+- Of two equally short relative links, the one from the page's folder is chosen.
+- `segments` doesn't compile with one text in place of a list.
+- Each refusal gives the right `Problem`, and its message repeats no address, reference or value.
+  Which problem it gives is proved only for a base's scheme.
+- The proofs read a reference as the standard library's `url.resolve` does.
