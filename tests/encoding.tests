@@ -1,4 +1,4 @@
-// Tries every ASCII character in every component, against the lists in NOTES.md.
+// Tries every ASCII character in every component, against the lists in README.md and NOTES.md.
 import linkparts { Link, Template }
 import ./helpers { at }
 
