@@ -11,8 +11,6 @@ pub proof fn decodes_back(plain: [u8], kept: AsciiSet) {
 
 pub proof fn fragment_decodes_back(plain: [u8]) {
   claim decoded(plain.percent_encoded(kept_in_fragment, false)) == plain
-
-  decodes_back(plain, kept_in_fragment)
 }
 
 pub proof fn decodes_in_pieces(first: [u8], second: [u8]) {
