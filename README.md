@@ -271,8 +271,8 @@ if no pair is left. What's set or added afterward goes where it would on any lin
 ## What's proved
 
 Stet's compiler proves the rules below for every input, and not just for examples. A rule about a
-link is about its text, as a server that follows RFC 3986 reads it. laws/ has the claims, with a
-file for each subject, and spec/ defines their terms.
+link is about its text, when that's split into parts by RFC 3986 and its query is read as a form's.
+laws/ has the claims, with a file for each subject, and spec/ defines their terms.
 
 **Bases**
 - No link has the scheme `javascript`, `vbscript`, `data` or `file`, in any letter case, however it
